@@ -1,0 +1,16 @@
+# Notes
+
+## Open questions
+SPEC.md is a short brief, so these were decided here.
+- **Does a note held by two fingers outlast the limit?** No. If every sounding note is under a finger and another is played, one of them yields, since a new note always sounds.
+- **Where do latched notes stand at the limit?** Between the two that SPEC.md names: they yield after notes kept only by a pedal, and before notes under a finger.
+- **What is "a note"?** A pitch. Fingers and computer keys on one pitch share one note, even on different pads of a grid.
+
+## Rules that must always hold
+1. Every note that starts ends exactly once, even if the octave shifts while it's held.
+2. No note is stuck: it sounds only while a finger, a computer key, a pedal or the latch keeps it.
+3. A note held by two fingers lasts until both lift.
+4. No more notes sound at once than the developer allowed.
+5. At the limit, notes kept only by the pedal give way before notes under a finger.
+6. A finger plays the key that's drawn under it, and a wobble never changes the note.
+7. The highlights show what's sounding.
