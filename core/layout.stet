@@ -1,0 +1,93 @@
+// Where the keys are, and which one is under a point.
+
+import ./geometry { Point, Rect, fraction }
+import ./pitch { Pitch }
+
+pub type Key {
+  // What the key plays before any octave shift.
+  pub readonly pitch: Pitch,
+  // What to draw. On a piano, draw the white keys first, since the black ones cover part of them.
+  pub readonly bounds: Rect,
+  // What's left in view, and can be touched. These never overlap another key's.
+  areas: List<Rect>,
+}
+
+// Whether a piano has a black key for this pitch. A grid can color its pads by it.
+pub fn Key.is_black(self) -> Bool { piano_key(@pitch).is_black }
+
+// Returns a point that's well inside the key, where a label can go or a lesson can touch it.
+pub fn Key.center(self) -> Point { @areas[0].center() }
+
+// A key is named by its position in `keys`.
+pub type Layout { pub readonly keys: List<Key> }
+
+pub type LayoutError = reversed_range(lowest: Pitch, highest: Pitch)
+
+LayoutError is Shown {
+  fn text(self) -> Text {
+    match self {
+      :reversed_range(lowest, highest) =>
+        "the lowest pitch, {lowest}, is above the highest, {highest}"
+    }
+  }
+}
+
+// Returns the position of the key that's under a point, if there is one.
+pub fn Layout.key_at(self, point: Point) -> Size? {
+  @keys.find_where(key => key.areas.any(area => area.has(point)))
+}
+
+// A piano is measured in tenths of a white key's width.
+const white_width = 10
+const black_width = 6
+const octave_width = 7 * white_width
+
+// Where each key of an octave begins. As on a real piano, the black keys of a group are spread
+// apart, which leaves room to play the white keys between them.
+const left_edges = [0, 6, 10, 18, 20, 30, 36, 40, 47, 50, 58, 60]
+
+// How far down the keyboard the black keys reach.
+const black_length = 0.6
+
+data PianoKey { is_black: Bool, left: Int, right: Int }
+
+// Places a key on a piano that has every pitch.
+fn piano_key(pitch: Pitch) -> PianoKey {
+  is_black = pitch % 12 is 1 | 3 | 6 | 8 | 10
+  left = pitch / 12 * octave_width + left_edges[pitch % 12]
+  PianoKey { is_black, left, right: left + if is_black { black_width } else { white_width } }
+}
+
+// A piano with a key for each pitch from lowest to highest, in that order.
+pub fn Layout.piano(lowest: Pitch, highest: Pitch) -> Layout fails LayoutError {
+  if lowest > highest { fail :reversed_range(lowest, highest) }
+
+  origin = piano_key(lowest).left
+  width = piano_key(highest).right - origin
+  var keys = List<Key>()
+  for pitch in lowest..=highest {
+    key = piano_key(pitch)
+    left = fraction(key.left - origin, width)
+    right = fraction(key.right - origin, width)
+    if key.is_black {
+      bounds = Rect { left, right, top: 0.0, bottom: black_length }
+      keys.push(Key { pitch, bounds, areas: [bounds] })
+      continue
+    }
+
+    // The neck is the narrow part that runs up between the black keys.
+    neck_left = if pitch > lowest { piano_key(pitch - 1).right } else { key.left }
+    neck_right = if pitch < highest { piano_key(pitch + 1).left } else { key.right }
+    neck = Rect {
+      left: fraction(neck_left - origin, width),
+      right: fraction(neck_right - origin, width),
+      top: 0.0,
+      bottom: black_length,
+    }
+
+    front = Rect { left, right, top: black_length, bottom: 1.0 }
+    keys.push(Key { pitch, bounds: Rect { ..front, top: 0.0 }, areas: [front, neck] })
+  }
+
+  Layout { keys }
+}

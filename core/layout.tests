@@ -1,0 +1,46 @@
+fn Layout.pitch_at(self, x: F64, y: F64) -> Int? { @keys[try @key_at(Point { x, y })].pitch }
+
+test "a black key is on top of its white neighbors, and only at the back" {
+  octave = Layout.piano(60, 71)
+  expect octave.pitch_at(0.9 / 7.0, 0.3) == 61 and octave.pitch_at(1.1 / 7.0, 0.3) == 61
+  expect octave.pitch_at(0.9 / 7.0, 0.8) == 60 and octave.pitch_at(1.1 / 7.0, 0.8) == 62
+  expect octave.pitch_at(2.9 / 7.0, 0.3) == 64 and octave.pitch_at(3.1 / 7.0, 0.3) == 65
+}
+
+test "a full piano has 52 white keys and 36 black ones" {
+  keys = Layout.piano(21, 108).keys
+  expect keys.size == 88 and keys.count(key => key.is_black()) == 36
+  expect keys[0].bounds.left == 0.0 and keys[87].bounds.right == 1.0
+}
+
+test "a piano may end on a black key, which has nothing in front of it" {
+  piano = Layout.piano(61, 63)
+  expect piano.pitch_at(0.0, 0.3) == 61 and piano.pitch_at(0.99, 0.3) == 63
+  expect piano.pitch_at(0.0, 0.8) is none and piano.pitch_at(0.5, 0.8) == 62
+}
+
+test "a piano can't run backward" { expect Layout.piano(61, 60) fails :reversed_range(61, 60) }
+
+test "no key is outside the keyboard, or at a point that isn't a number" {
+  piano = Layout.piano(60, 72)
+  outside = each(-0.001, 1.0, F64.infinity(), 0.0 / 0.0)
+  expect piano.pitch_at(outside, 0.5) is none and piano.pitch_at(0.5, outside) is none
+}
+
+// The key that a person sees at a point, if black keys are drawn over white ones.
+fn drawn_at(layout: Layout, point: Point) -> Size? {
+  layout.keys.find_where(key => key.is_black() and key.bounds.has(point))
+    else layout.keys.find_where(key => key.bounds.has(point))
+}
+
+test "a finger finds the piano key that's drawn under it" (a: Pitch, b: Pitch) {
+  piano = Layout.piano(min(a, b), max(a, b))
+  for index, key in piano.keys {
+    expect piano.key_at(key.center()) == index
+    for x in [key.bounds.left, key.center().x, key.bounds.right] {
+      for y in [0.0, 0.59, 0.6, 0.99] {
+        expect piano.key_at(Point { x, y }) == drawn_at(piano, Point { x, y })
+      }
+    }
+  }
+}

@@ -1,0 +1,17 @@
+// The numbers that describe a note. They're MIDI's, so they can go straight to a synthesizer.
+
+// Counts semitones. Middle C is 60.
+pub type Pitch = Int where 0 <= it <= 127
+
+// Returns a name such as "C4" (middle C) or "F#2".
+pub fn pitch_name(pitch: Pitch) -> Text {
+  letters = ["C", "C#", "D", "D#", "E", "F", "F#", "G", "G#", "A", "A#", "B"]
+  "{letters[pitch % 12]}{pitch / 12 - 1}"
+}
+
+test pitch_name {
+  0   => "C-1"
+  60  => "C4"
+  70  => "A#4"
+  127 => "G9"
+}
