@@ -6,6 +6,10 @@ import ./core/geometry
 import ./core/layout
 import ./core/pitch
 
+pub type Interval = layout.Interval
+
+pub type GridSize = layout.GridSize
+
 pub type Pitch = pitch.Pitch
 pub type Point = geometry.Point
 pub type Rect = geometry.Rect

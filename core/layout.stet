@@ -21,13 +21,14 @@ pub fn Key.center(self) -> Point { @areas[0].center() }
 // A key is named by its position in `keys`.
 pub type Layout { pub readonly keys: List<Key> }
 
-pub type LayoutError = reversed_range(lowest: Pitch, highest: Pitch)
+pub type LayoutError = reversed_range(lowest: Pitch, highest: Pitch) | pitch_out_of_range(Int)
 
 LayoutError is Shown {
   fn text(self) -> Text {
     match self {
       :reversed_range(lowest, highest) =>
         "the lowest pitch, {lowest}, is above the highest, {highest}"
+      :pitch_out_of_range(pitch) => "a pad would have the pitch {pitch}, which isn't from 0 to 127"
     }
   }
 }
@@ -87,6 +88,40 @@ pub fn Layout.piano(lowest: Pitch, highest: Pitch) -> Layout fails LayoutError {
 
     front = Rect { left, right, top: black_length, bottom: 1.0 }
     keys.push(Key { pitch, bounds: Rect { ..front, top: 0.0 }, areas: [front, neck] })
+  }
+
+  Layout { keys }
+}
+
+// With more rows or columns than there are pitches, a grid could only repeat one note along them.
+pub type GridSize = Int where 1 <= it <= 128
+
+// Semitones from one pad to the next.
+pub type Interval = Int where -127 <= it <= 127
+
+// A grid of equal pads. The first key is the bottom left one, and they go along each row in turn.
+// By default a step to the right is a semitone and a step up is a fourth, as on a bass guitar.
+pub fn Layout.grid(
+  rows: GridSize,
+  columns: GridSize,
+  first: Pitch,
+  row_step: Interval = 5,
+  column_step: Interval = 1,
+) -> Layout fails LayoutError {
+  var keys = List<Key>()
+  for row in 0..rows {
+    for column in 0..columns {
+      number = first + row * row_step + column * column_step
+      pitch = Pitch.of(number) else fail :pitch_out_of_range(number)
+      bounds = Rect {
+        left: fraction(column, columns),
+        right: fraction(column + 1, columns),
+        top: fraction(rows - row - 1, rows),
+        bottom: fraction(rows - row, rows),
+      }
+
+      keys.push(Key { pitch, bounds, areas: [bounds] })
+    }
   }
 
   Layout { keys }

@@ -44,3 +44,30 @@ test "a finger finds the piano key that's drawn under it" (a: Pitch, b: Pitch) {
     }
   }
 }
+
+test "a grid rises by semitones to the right, and by fourths upward" {
+  grid = Layout.grid(2, 4, 48)
+  expect grid.keys.map(key => key.pitch) == [48, 49, 50, 51, 53, 54, 55, 56]
+  expect grid.pitch_at(0.1, 0.9) == 48 and grid.pitch_at(0.9, 0.1) == 56
+}
+
+test "a grid's steps can be chosen, and may go down" {
+  grid = Layout.grid(2, 3, 60, row_step: -7, column_step: 2)
+  expect grid.keys.map(key => key.pitch) == [60, 62, 64, 53, 55, 57]
+}
+
+test "a grid is refused if a pad would have no pitch" {
+  expect Layout.grid(1, 8, 120) succeeds
+  expect Layout.grid(1, 9, 120) fails :pitch_out_of_range(128)
+  expect Layout.grid(2, 1, 4, row_step: -5) fails :pitch_out_of_range(-1)
+}
+
+test "pads leave no gaps, and each has its own top left corner" {
+  grid = Layout.grid(each(1, 3, 7), each(1, 6, 13), 36)
+  for index, key in grid.keys {
+    Rect { left, top, right, bottom } = key.bounds
+    expect grid.key_at(Point { x: left, y: top }) == index
+    expect (grid.key_at(Point { x: right, y: top }) is none) == (right == 1.0)
+    expect (grid.key_at(Point { x: left, y: bottom }) is none) == (bottom == 1.0)
+  }
+}
