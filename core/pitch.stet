@@ -15,3 +15,9 @@ test pitch_name {
   70  => "A#4"
   127 => "G9"
 }
+
+// How hard a note is struck. MIDI keeps 0 to mean that a note ends.
+pub type Velocity = Int where 1 <= it <= 127
+
+// Hundredths of a semitone. The limit is the distance from the lowest pitch to the highest.
+pub type Cents = Int where -12_700 <= it <= 12_700

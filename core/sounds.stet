@@ -1,0 +1,65 @@
+// The notes that are sounding, and the events that tell a synthesizer about them. Only this module
+// can change either, so the two can't drift apart.
+
+import ./pitch { Cents, Pitch, Velocity }
+
+// Only one note sounds at each pitch, so the pitch says which note an event is about.
+pub type NoteEvent =
+  // Every note starts in tune.
+  | start(pitch: Pitch, velocity: Velocity)
+  // The cents are counted from the note's pitch, and not from its last bend.
+  | bend(pitch: Pitch, cents: Cents)
+  | end(pitch: Pitch, why: Ending)
+
+pub type Ending =
+  // Nothing keeps the note any longer.
+  | released
+  // It gave way at the limit. A synthesizer should fade it quickly, to free its voice.
+  | yielded
+  // Its pitch is about to start again.
+  | restruck
+
+pub data Note { pitch: Pitch, velocity: Velocity, bend: Cents = 0 }
+
+// There are only 128 pitches, so 128 is no limit at all.
+pub type NoteLimit = Int where 1 <= it <= 128
+
+pub type Sounds {
+  pub readonly limit: NoteLimit,
+  // The oldest comes first.
+  pub readonly notes: List<Note> = [],
+  unsent: List<NoteEvent> = [],
+}
+
+pub fn Sounds.new(limit: NoteLimit) -> Sounds { Sounds { limit } }
+
+pub fn Sounds.has(self, pitch: Pitch) -> Bool { @notes.any(note => note.pitch == pitch) }
+
+pub fn Sounds.is_full(self) -> Bool { @notes.size >= @limit }
+
+pub fn Sounds.start(edit self, pitch: Pitch, velocity: Velocity) {
+  require not @has(pitch) and not @is_full()
+
+  @notes.push(Note { pitch, velocity })
+  @unsent.push(:start(pitch, velocity))
+}
+
+// Bends the note at a position in `notes`. It makes no event if the note is bent so already.
+pub fn Sounds.bend(edit self, at: Size, cents: Cents) {
+  require at < @notes.size
+
+  if @notes[at].bend == cents { return }
+  @notes[at].bend = cents
+  @unsent.push(:bend(@notes[at].pitch, cents))
+}
+
+// Ends the note at a position in `notes`.
+pub fn Sounds.end(edit self, at: Size, why: Ending) {
+  require at < @notes.size
+
+  note = @notes.remove(at)
+  @unsent.push(:end(note.pitch, why))
+}
+
+// Returns the events since the last call, in order.
+pub fn Sounds.take_events(edit self) -> List<NoteEvent> { replace(edit @unsent, []) }
