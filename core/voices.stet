@@ -1,0 +1,81 @@
+// Decides which notes sound, from what's holding them. It knows nothing of where the keys are.
+
+import ./pitch { Pitch, Velocity }
+import ./sounds { NoteEvent, NoteLimit, Sounds }
+
+pub type Holder = finger(Int) | letter(Text)
+
+// A finger or a computer key that's down on a key. The pitch is fixed when it lands, so a later
+// octave shift can't change which note it lets go of.
+pub data Hold { holder: Holder, key: Size, pitch: Pitch, velocity: Velocity }
+
+// Which note gives way at the limit, among those that are needed least. A tie goes to the oldest.
+pub type Yielding = oldest | newest | lowest | highest | quietest
+
+pub type Voices {
+  pub readonly sounds: Sounds,
+  // A hold stays here even if its note yields, so it counts again if the pitch is struck again.
+  pub readonly holds: List<Hold> = [],
+  yielding: Yielding,
+}
+
+pub fn Voices.new(limit: NoteLimit, yielding: Yielding) -> Voices {
+  Voices { sounds: Sounds.new(limit), yielding }
+}
+
+pub fn Voices.has_holder(self, holder: Holder) -> Bool { @holds.any(hold => hold.holder == holder) }
+
+pub fn Voices.is_held(self, pitch: Pitch) -> Bool { @holds.any(hold => hold.pitch == pitch) }
+
+// Puts a holder on a key. If it was on another, it leaves that one first, as in a slide.
+pub fn Voices.press(edit self, hold: Hold) {
+  @holds.retain(other => other.holder != hold.holder)
+  @holds.push(hold)
+  @end_unneeded()
+  if not @sounds.has(hold.pitch) { @start(hold.pitch, hold.velocity) }
+}
+
+// Takes a holder off its key, if it's on one.
+pub fn Voices.release(edit self, holder: Holder) {
+  @holds.retain(hold => hold.holder != holder)
+  @end_unneeded()
+}
+
+pub fn Voices.take_events(edit self) -> List<NoteEvent> { @sounds.take_events() }
+
+fn Voices.start(edit self, pitch: Pitch, velocity: Velocity) {
+  if @sounds.is_full() { @sounds.end(@least_needed(), :yielded) }
+  @sounds.start(pitch, velocity)
+}
+
+// Returns the position of the note that gives way next.
+fn Voices.least_needed(self) -> Size {
+  require not @sounds.notes.is_empty()
+
+  var least = 0
+  for at in 1..@sounds.notes.size {
+    if @yields_before(at, least) { least = at }
+  }
+
+  least
+}
+
+// Compares two notes by their positions.
+fn Voices.yields_before(self, newer_at: Size, older_at: Size) -> Bool {
+  newer = @sounds.notes[newer_at]
+  older = @sounds.notes[older_at]
+  match @yielding {
+    :oldest => false
+    :newest => true
+    :lowest => newer.pitch < older.pitch
+    :highest => newer.pitch > older.pitch
+    :quietest => newer.velocity < older.velocity
+  }
+}
+
+fn Voices.end_unneeded(edit self) {
+  var at = 0
+  while at < @sounds.notes.size {
+    if @is_held(@sounds.notes[at].pitch) { at += 1 } else { @sounds.end(at, :released) }
+  }
+}
