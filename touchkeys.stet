@@ -1,18 +1,41 @@
 // Turns fingers, computer keys and pedals into notes on an on-screen instrument.
+//
+// Make a Keyboard from a Layout, and call one of its methods for each input. Each returns the
+// Changes to play and to draw. The package reads no clock and makes no sound itself.
 
 pub module
 
 import ./core/geometry
+import ./core/keyboard
 import ./core/layout
 import ./core/pitch
+import ./core/sounds
+import ./core/voices
 
-pub type Interval = layout.Interval
+// The instrument, and how it's set up.
+pub type Keyboard = keyboard.Keyboard
+pub type Options = keyboard.Options
+pub type Octave = keyboard.Octave
+pub type NoteLimit = sounds.NoteLimit
+pub type Yielding = voices.Yielding
 
-pub type GridSize = layout.GridSize
-
-pub type Pitch = pitch.Pitch
-pub type Point = geometry.Point
-pub type Rect = geometry.Rect
-pub type Key = layout.Key
+// Where its keys are.
 pub type Layout = layout.Layout
 pub type LayoutError = layout.LayoutError
+pub type GridSize = layout.GridSize
+pub type Interval = layout.Interval
+pub type Key = layout.Key
+pub type Point = geometry.Point
+pub type Rect = geometry.Rect
+
+// What it reports.
+pub type Changes = keyboard.Changes
+pub type NoteEvent = sounds.NoteEvent
+pub type Ending = sounds.Ending
+pub type Note = sounds.Note
+pub type Pitch = pitch.Pitch
+pub type Velocity = pitch.Velocity
+pub type Cents = pitch.Cents
+
+// Returns a name such as "C4" (middle C) or "F#2".
+pub fn pitch_name(number: Pitch) -> Text { pitch.pitch_name(number) }

@@ -1,0 +1,75 @@
+// The instrument itself. It turns each input into holds on keys, and reports what changed.
+
+import ./geometry { Point }
+import ./layout { Layout }
+import ./pitch { Pitch, Velocity }
+import ./sounds { Note, NoteEvent, NoteLimit }
+import ./voices { Hold, Holder, Voices, Yielding }
+
+const default_velocity = 100
+
+// Shifted by any more than this, no key would have a pitch.
+pub type Octave = Int where -10 <= it <= 10
+
+pub data Options {
+  // How many notes may sound at once.
+  max_notes: NoteLimit = 16,
+  yielding: Yielding = :oldest,
+}
+
+// What one input did.
+pub data Changes {
+  // For the synthesizer, which has to play them in this order.
+  notes: List<NoteEvent> = [],
+}
+
+pub type Keyboard { pub readonly layout: Layout, pub readonly octave: Octave = 0, voices: Voices }
+
+pub fn Keyboard.new(take layout: Layout, options: Options = Options {}) -> Keyboard {
+  Keyboard { layout, voices: Voices.new(options.max_notes, options.yielding) }
+}
+
+// Returns the notes that are sounding, with the oldest first.
+pub fn Keyboard.notes(self) -> [Note] { @voices.sounds.notes }
+
+// Returns what a key plays in the current octave. It's none if there's no such key, or if the shift
+// has taken it beyond the range of pitches, where it's silent.
+pub fn Keyboard.pitch_of(self, key: Size) -> Pitch? {
+  Pitch.of((try @layout.keys.get(key)).pitch + 12 * @octave)
+}
+
+// A finger, a pen or the mouse lands. `finger` is any number that tells it from the others that are
+// down, such as a browser's pointerId.
+pub fn Keyboard.touch_down(
+  edit self,
+  finger: Int,
+  point: Point,
+  velocity: Velocity = default_velocity,
+) -> Changes {
+  // If this finger is down already, its lift was lost on the way here.
+  @voices.release(:finger(finger))
+  @hold(:finger(finger), @layout.key_at(point), velocity)
+  @take_changes()
+}
+
+pub fn Keyboard.touch_up(edit self, finger: Int) -> Changes {
+  @voices.release(:finger(finger))
+  @take_changes()
+}
+
+// Shifts the notes that are played from now on. Those that are sounding keep their pitches.
+pub fn Keyboard.set_octave(edit self, octave: Octave) -> Changes {
+  @octave = octave
+  @take_changes()
+}
+
+// Moves a holder onto a key, or just off its last one if there's nothing there to play.
+fn Keyboard.hold(edit self, holder: Holder, place: Size?, velocity: Velocity) {
+  if place is some(key) and @pitch_of(key) is some(pitch) {
+    @voices.press(Hold { holder, key, pitch, velocity })
+  } else {
+    @voices.release(holder)
+  }
+}
+
+fn Keyboard.take_changes(edit self) -> Changes { Changes { notes: @voices.take_events() } }

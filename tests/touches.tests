@@ -1,0 +1,56 @@
+import touchkeys { Keyboard, Layout }
+import ./helpers { front, on_c, on_d, on_high_c, piano }
+
+test "a finger starts the note under it, and ends it by lifting" {
+  var keyboard = piano()
+  expect keyboard.touch_down(7, on_d, velocity: 64).notes == [:start(62, 64)]
+  expect keyboard.notes().map(note => note.pitch) == [62]
+  expect keyboard.touch_up(7).notes == [:end(62, :released)]
+}
+
+test "a finger that misses the keys, or never landed, plays nothing" {
+  var keyboard = piano()
+  expect keyboard.touch_down(1, front(8.5)).notes == []
+  expect keyboard.touch_up(each(1, 2)).notes == []
+}
+
+test "a finger whose lift was lost leaves no note behind" {
+  var keyboard = piano()
+  _ = keyboard.touch_down(1, on_c)
+  expect keyboard.touch_down(1, on_c).notes == [:end(60, :released), :start(60, 100)]
+  expect keyboard.touch_down(1, front(-1.0)).notes == [:end(60, :released)]
+}
+
+test "a note ends at the pitch that it started at, after an octave shift" {
+  var keyboard = piano()
+  _ = keyboard.touch_down(1, on_c)
+  expect keyboard.set_octave(1).notes == []
+  expect keyboard.touch_down(2, on_c).notes == [:start(72, 100)]
+  expect keyboard.touch_up(1).notes == [:end(60, :released)]
+  expect keyboard.touch_up(2).notes == [:end(72, :released)]
+}
+
+test "fingers on different keys share a note if a shift gives them one pitch" {
+  var keyboard = piano()
+  _ = keyboard.touch_down(1, on_c)
+  _ = keyboard.set_octave(-1)
+  expect keyboard.touch_down(2, on_high_c).notes == []
+  expect keyboard.touch_up(1).notes == []
+  expect keyboard.touch_up(2).notes == [:end(60, :released)]
+}
+
+test "two pads of one pitch share a note" {
+  var keyboard = Keyboard.new(Layout.grid(2, 8, 48))
+  expect keyboard.touch_down(1, keyboard.layout.keys[5].center()).notes == [:start(53, 100)]
+  expect keyboard.touch_down(2, keyboard.layout.keys[8].center()).notes == []
+  expect keyboard.touch_up(1).notes == []
+  expect keyboard.touch_up(2).notes == [:end(53, :released)]
+}
+
+test "a key that's shifted beyond the range of pitches is silent" {
+  var keyboard = piano()
+  _ = keyboard.set_octave(5)
+  expect keyboard.pitch_of(7) == 127 and keyboard.pitch_of(8) is none
+  expect keyboard.touch_down(1, on_high_c).notes == []
+  expect keyboard.touch_up(1).notes == []
+}
