@@ -14,3 +14,8 @@ SPEC.md is a short brief, so these were decided here.
 5. At the limit, notes kept only by the pedal give way before notes under a finger.
 6. A finger plays the key that's drawn under it, and a wobble never changes the note.
 7. The highlights show what's sounding.
+
+## Other rules
+- A fast slide plays only the keys that its reported points are on, and not those in between.
+- A finger that lands off the keys, or slides off them, plays when it slides onto one.
+- A second `touch_down` for a finger that's already down ends the first touch.

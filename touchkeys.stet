@@ -17,6 +17,7 @@ pub type Keyboard = keyboard.Keyboard
 pub type Options = keyboard.Options
 pub type Octave = keyboard.Octave
 pub type NoteLimit = sounds.NoteLimit
+pub type Slack = layout.Slack
 pub type Yielding = voices.Yielding
 
 // Where its keys are.

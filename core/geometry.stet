@@ -18,5 +18,10 @@ pub fn Rect.has(self, point: Point) -> Bool {
   @left <= point.x < @right and @top <= point.y < @bottom
 }
 
+// Returns the rectangle with a margin added on each side.
+internal fn Rect.grown(self, across: F64, down: F64) -> Rect {
+  Rect { left: @left - across, top: @top - down, right: @right + across, bottom: @bottom + down }
+}
+
 // Edges are worked out in whole units and divided last, so neighbors get the very same number.
 internal fn fraction(part: Int, whole: Int) -> F64 { F64(part) / F64(whole) }

@@ -1,9 +1,10 @@
 // The instrument itself. It turns each input into holds on keys, and reports what changed.
 
 import ./geometry { Point }
-import ./layout { Layout }
+import ./layout { Layout, Slack }
 import ./pitch { Pitch, Velocity }
 import ./sounds { Note, NoteEvent, NoteLimit }
+import ./touch { Touch }
 import ./voices { Hold, Holder, Voices, Yielding }
 
 const default_velocity = 100
@@ -15,6 +16,8 @@ pub data Options {
   // How many notes may sound at once.
   max_notes: NoteLimit = 16,
   yielding: Yielding = :oldest,
+  // How far a finger may stray beyond its key before that's a slide, in key widths.
+  slack: Slack = 0.2,
 }
 
 // What one input did.
@@ -23,10 +26,17 @@ pub data Changes {
   notes: List<NoteEvent> = [],
 }
 
-pub type Keyboard { pub readonly layout: Layout, pub readonly octave: Octave = 0, voices: Voices }
+pub type Keyboard {
+  pub readonly layout: Layout,
+  pub readonly options: Options,
+  pub readonly octave: Octave = 0,
+  // Every finger that's down, even off the keys, since it may slide onto one.
+  touches: Map<Int, Touch> = Map(),
+  voices: Voices,
+}
 
 pub fn Keyboard.new(take layout: Layout, options: Options = Options {}) -> Keyboard {
-  Keyboard { layout, voices: Voices.new(options.max_notes, options.yielding) }
+  Keyboard { layout, options, voices: Voices.new(options.max_notes, options.yielding) }
 }
 
 // Returns the notes that are sounding, with the oldest first.
@@ -48,11 +58,24 @@ pub fn Keyboard.touch_down(
 ) -> Changes {
   // If this finger is down already, its lift was lost on the way here.
   @voices.release(:finger(finger))
-  @hold(:finger(finger), @layout.key_at(point), velocity)
+  touch = Touch.new(@layout, point, velocity)
+  @touches[finger] = touch
+  @hold(:finger(finger), touch.key, velocity)
+  @take_changes()
+}
+
+// A finger moves. It does nothing if the finger isn't down, as when a mouse only hovers.
+pub fn Keyboard.touch_move(edit self, finger: Int, point: Point) -> Changes {
+  edit touch = @touches.get(finger) else return Changes {}
+  if touch.move_to(point, @layout, @options.slack) {
+    @hold(:finger(finger), touch.key, touch.velocity)
+  }
+
   @take_changes()
 }
 
 pub fn Keyboard.touch_up(edit self, finger: Int) -> Changes {
+  _ = @touches.swap_remove(finger)
   @voices.release(:finger(finger))
   @take_changes()
 }

@@ -19,7 +19,16 @@ pub fn Key.is_black(self) -> Bool { piano_key(@pitch).is_black }
 pub fn Key.center(self) -> Point { @areas[0].center() }
 
 // A key is named by its position in `keys`.
-pub type Layout { pub readonly keys: List<Key> }
+pub type Layout {
+  pub readonly keys: List<Key>,
+  // The width of a white key or a pad, which a finger's moves are measured in.
+  key_width: F64,
+  // What counts as the same distance up or down.
+  key_depth: F64,
+}
+
+// How far a finger may stray and still only be wobbling, in widths of a white key or a pad.
+pub type Slack = F64 where it >= 0.0
 
 pub type LayoutError = reversed_range(lowest: Pitch, highest: Pitch) | pitch_out_of_range(Int)
 
@@ -38,6 +47,11 @@ pub fn Layout.key_at(self, point: Point) -> Size? {
   @keys.find_where(key => key.areas.any(area => area.has(point)))
 }
 
+// Whether a point is on the visible part of a key, or within the slack of it.
+internal fn Layout.is_near(self, key: Size, point: Point, slack: Slack) -> Bool {
+  @keys[key].areas.any(area => area.grown(slack * @key_width, slack * @key_depth).has(point))
+}
+
 // A piano is measured in tenths of a white key's width.
 const white_width = 10
 const black_width = 6
@@ -49,6 +63,9 @@ const left_edges = [0, 6, 10, 18, 20, 30, 36, 40, 47, 50, 58, 60]
 
 // How far down the keyboard the black keys reach.
 const black_length = 0.6
+
+// A white key on a screen is about four times as long as it's wide.
+const piano_key_depth = 0.25
 
 data PianoKey { is_black: Bool, left: Int, right: Int }
 
@@ -90,7 +107,7 @@ pub fn Layout.piano(lowest: Pitch, highest: Pitch) -> Layout fails LayoutError {
     keys.push(Key { pitch, bounds: Rect { ..front, top: 0.0 }, areas: [front, neck] })
   }
 
-  Layout { keys }
+  Layout { keys, key_width: fraction(white_width, width), key_depth: piano_key_depth }
 }
 
 // With more rows or columns than there are pitches, a grid could only repeat one note along them.
@@ -124,5 +141,5 @@ pub fn Layout.grid(
     }
   }
 
-  Layout { keys }
+  Layout { keys, key_width: fraction(1, columns), key_depth: fraction(1, rows) }
 }
