@@ -19,3 +19,6 @@ SPEC.md is a short brief, so these were decided here.
 - A fast slide plays only the keys that its reported points are on, and not those in between.
 - A finger that lands off the keys, or slides off them, plays when it slides onto one.
 - A second `touch_down` for a finger that's already down ends the first touch.
+- The bends of fingers on one note add up, as far as the bend range. A note that no finger holds goes back in tune.
+- A finger has no vibrato once it has slid, so a slide ends in tune.
+- A point that isn't a number is on no key, and leaves a bend as it was.

@@ -10,6 +10,7 @@ import ./core/keyboard
 import ./core/layout
 import ./core/pitch
 import ./core/sounds
+import ./core/touch
 import ./core/voices
 
 // The instrument, and how it's set up.
@@ -17,6 +18,8 @@ pub type Keyboard = keyboard.Keyboard
 pub type Options = keyboard.Options
 pub type Octave = keyboard.Octave
 pub type NoteLimit = sounds.NoteLimit
+pub type Drag = touch.Drag
+pub type BendRange = pitch.BendRange
 pub type Slack = layout.Slack
 pub type Yielding = voices.Yielding
 

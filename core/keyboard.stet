@@ -4,7 +4,7 @@ import ./geometry { Point }
 import ./layout { Layout, Slack }
 import ./pitch { Pitch, Velocity }
 import ./sounds { Note, NoteEvent, NoteLimit }
-import ./touch { Touch }
+import ./touch { Drag, Touch }
 import ./voices { Hold, Holder, Voices, Yielding }
 
 const default_velocity = 100
@@ -16,7 +16,9 @@ pub data Options {
   // How many notes may sound at once.
   max_notes: NoteLimit = 16,
   yielding: Yielding = :oldest,
-  // How far a finger may stray beyond its key before that's a slide, in key widths.
+  drag: Drag = :slide(vibrato: 0),
+  // How far a finger may stray and still only be wobbling, in key widths. It's measured from the
+  // key's edge for a slide, and from where the finger landed for a bend.
   slack: Slack = 0.2,
 }
 
@@ -36,7 +38,8 @@ pub type Keyboard {
 }
 
 pub fn Keyboard.new(take layout: Layout, options: Options = Options {}) -> Keyboard {
-  Keyboard { layout, options, voices: Voices.new(options.max_notes, options.yielding) }
+  voices = Voices.new(options.max_notes, options.yielding, options.drag.bend_range())
+  Keyboard { layout, options, voices }
 }
 
 // Returns the notes that are sounding, with the oldest first.
@@ -67,8 +70,10 @@ pub fn Keyboard.touch_down(
 // A finger moves. It does nothing if the finger isn't down, as when a mouse only hovers.
 pub fn Keyboard.touch_move(edit self, finger: Int, point: Point) -> Changes {
   edit touch = @touches.get(finger) else return Changes {}
-  if touch.move_to(point, @layout, @options.slack) {
+  if touch.move_to(point, @layout, @options.drag, @options.slack) {
     @hold(:finger(finger), touch.key, touch.velocity)
+  } else if touch.bend_at(point, @layout, @options.drag, @options.slack) is some(cents) {
+    @voices.bend(:finger(finger), cents)
   }
 
   @take_changes()

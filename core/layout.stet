@@ -52,6 +52,8 @@ internal fn Layout.is_near(self, key: Size, point: Point, slack: Slack) -> Bool 
   @keys[key].areas.any(area => area.grown(slack * @key_width, slack * @key_depth).has(point))
 }
 
+internal fn Layout.in_key_widths(self, across: F64) -> F64 { across / @key_width }
+
 // A piano is measured in tenths of a white key's width.
 const white_width = 10
 const black_width = 6

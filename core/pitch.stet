@@ -21,3 +21,6 @@ pub type Velocity = Int where 1 <= it <= 127
 
 // Hundredths of a semitone. The limit is the distance from the lowest pitch to the highest.
 pub type Cents = Int where -12_700 <= it <= 12_700
+
+// How far a note may bend, up or down, in cents.
+pub type BendRange = Int where 0 <= it <= 12_700

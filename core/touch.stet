@@ -1,22 +1,66 @@
-// Follows one finger, and tells a wobble from a slide.
+// Follows one finger, tells a wobble from a slide, and works out how far it bends its note.
 
 import ./geometry { Point }
 import ./layout { Layout, Slack }
-import ./pitch { Velocity }
+import ./pitch { BendRange, Cents, Velocity }
+
+// What a finger does by moving.
+pub type Drag =
+  // It plays each key that it slides onto. Until its first slide, a sideways wobble bends the note,
+  // and half a key's width bends it by the whole `vibrato`.
+  | slide(vibrato: BendRange)
+  // It keeps its first note wherever it goes, and bends it by how far it has moved sideways. A
+  // wobble leaves the note in tune.
+  | bend(cents_per_key: Cents, max_cents: BendRange)
+
+// Returns the furthest that a note can bend, up or down.
+pub fn Drag.bend_range(self) -> BendRange {
+  match self {
+    :slide(vibrato) => vibrato
+    :bend(_, max_cents) => max_cents
+  }
+}
 
 pub type Touch {
   // The key that the finger is playing. It's none while the finger is off the keys.
   pub readonly key: Size?,
   pub readonly velocity: Velocity,
+  // Where the finger's note is in tune. A slide has no such place: it comes in at a key's edge, so
+  // a bend measured from there would leave the last note of every slide out of tune.
+  anchor_x: F64?,
 }
 
 pub fn Touch.new(layout: Layout, point: Point, velocity: Velocity) -> Touch {
-  Touch { key: layout.key_at(point), velocity }
+  Touch { key: layout.key_at(point), velocity, anchor_x: point.x }
 }
 
-// Returns true if the finger slid to another key, or off them all. Any other move is a wobble.
-pub fn Touch.move_to(edit self, point: Point, layout: Layout, slack: Slack) -> Bool {
-  if @key is some(key) and layout.is_near(key, point, slack) { return false }
+// Returns true if the finger has changed keys, which includes coming onto them and going off them.
+pub fn Touch.move_to(edit self, point: Point, layout: Layout, drag: Drag, slack: Slack) -> Bool {
+  if @key is some(key) and (drag is :bend(_, _) or layout.is_near(key, point, slack)) {
+    return false
+  }
+
+  @anchor_x = if drag is :bend(_, _) { point.x } else { none }
   next = layout.key_at(point)
   replace(edit @key, next) != next
+}
+
+// Returns the finger's bend at a point, or none if being there doesn't set one.
+pub fn Touch.bend_at(self, point: Point, layout: Layout, drag: Drag, slack: Slack) -> Cents? {
+  moved = layout.in_key_widths(point.x - (try @anchor_x))
+  cents = match drag {
+    :slide(vibrato) => 2.0 * moved * F64(vibrato)
+    :bend(cents_per_key, _) => without_wobble(moved, slack) * F64(cents_per_key)
+  }
+
+  if cents.is_nan() { return none }
+  range = drag.bend_range()
+  cents.round().to_int_clamped(-range, range)
+}
+
+// A distance within the slack counts as nothing. The result then catches up by twice the slack, so
+// that the pitch never jumps, and a move of a whole key bends by just `cents_per_key`.
+fn without_wobble(moved: F64, slack: Slack) -> F64 {
+  if moved.abs() <= slack { return 0.0 }
+  if moved.abs() < 2.0 * slack { 2.0 * (moved - slack.copysign(moved)) } else { moved }
 }

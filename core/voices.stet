@@ -1,13 +1,13 @@
 // Decides which notes sound, from what's holding them. It knows nothing of where the keys are.
 
-import ./pitch { Pitch, Velocity }
+import ./pitch { BendRange, Cents, Pitch, Velocity }
 import ./sounds { NoteEvent, NoteLimit, Sounds }
 
 pub type Holder = finger(Int) | letter(Text)
 
 // A finger or a computer key that's down on a key. The pitch is fixed when it lands, so a later
 // octave shift can't change which note it lets go of.
-pub data Hold { holder: Holder, key: Size, pitch: Pitch, velocity: Velocity }
+pub data Hold { holder: Holder, key: Size, pitch: Pitch, velocity: Velocity, bend: Cents = 0 }
 
 // Which note gives way at the limit, among those that are needed least. A tie goes to the oldest.
 pub type Yielding = oldest | newest | lowest | highest | quietest
@@ -17,10 +17,11 @@ pub type Voices {
   // A hold stays here even if its note yields, so it counts again if the pitch is struck again.
   pub readonly holds: List<Hold> = [],
   yielding: Yielding,
+  bend_range: BendRange,
 }
 
-pub fn Voices.new(limit: NoteLimit, yielding: Yielding) -> Voices {
-  Voices { sounds: Sounds.new(limit), yielding }
+pub fn Voices.new(limit: NoteLimit, yielding: Yielding, bend_range: BendRange = 0) -> Voices {
+  Voices { sounds: Sounds.new(limit), yielding, bend_range }
 }
 
 pub fn Voices.has_holder(self, holder: Holder) -> Bool { @holds.any(hold => hold.holder == holder) }
@@ -33,12 +34,21 @@ pub fn Voices.press(edit self, hold: Hold) {
   @holds.push(hold)
   @end_unneeded()
   if not @sounds.has(hold.pitch) { @start(hold.pitch, hold.velocity) }
+  @update_bends()
 }
 
 // Takes a holder off its key, if it's on one.
 pub fn Voices.release(edit self, holder: Holder) {
   @holds.retain(hold => hold.holder != holder)
   @end_unneeded()
+  @update_bends()
+}
+
+// Sets how far a holder bends its note, if it's on a key.
+pub fn Voices.bend(edit self, holder: Holder, cents: Cents) {
+  edit hold = @holds.first_where(each => each.holder == holder) else return
+  hold.bend = cents
+  @update_bends()
 }
 
 pub fn Voices.take_events(edit self) -> List<NoteEvent> { @sounds.take_events() }
@@ -77,5 +87,15 @@ fn Voices.end_unneeded(edit self) {
   var at = 0
   while at < @sounds.notes.size {
     if @is_held(@sounds.notes[at].pitch) { at += 1 } else { @sounds.end(at, :released) }
+  }
+}
+
+// The bends of a note's holders add up, so the pitch doesn't flicker between two moving fingers,
+// and a note that no finger holds is back in tune.
+fn Voices.update_bends(edit self) {
+  for at in 0..@sounds.notes.size {
+    pitch = @sounds.notes[at].pitch
+    total = @holds.sum(hold => if hold.pitch == pitch { hold.bend } else { 0 })
+    @sounds.bend(at, total.clamp(-@bend_range, @bend_range))
   }
 }

@@ -1,0 +1,88 @@
+import touchkeys { Keyboard, Layout, Options, Point }
+import ./helpers { front, on_c, on_d, on_g, piano }
+
+const bending = Options { drag: :bend(cents_per_key: 200, max_cents: 700) }
+const with_vibrato = Options { drag: :slide(vibrato: 50) }
+
+test "a drag bends the note by how far it has gone, as far as the limit" {
+  (x, cents) = each((0.8, 40), (0.9, 80), (1.5, 200), (0.2, -40), (-1.5, -400), (7.5, 700))
+  var keyboard = piano(bending)
+  _ = keyboard.touch_down(1, on_c)
+  expect keyboard.touch_move(1, front(x)).notes == [:bend(60, cents)]
+  expect keyboard.touch_move(1, on_c).notes == [:bend(60, 0)]
+  expect keyboard.touch_up(1).notes == [:end(60, :released)]
+}
+
+test "a wobble, or a move up or down, leaves a bending finger's note in tune" {
+  var keyboard = piano(bending)
+  _ = keyboard.touch_down(1, on_c)
+  for point in [front(0.69), front(0.31), Point { ..on_c, y: -3.0 }] {
+    expect keyboard.touch_move(1, point).notes == []
+  }
+}
+
+test "a bend never jumps or turns back" {
+  var keyboard = piano(bending), last = 0
+  _ = keyboard.touch_down(1, on_c)
+  for hundredths in 50..800 {
+    _ = keyboard.touch_move(1, front(F64(hundredths) / 100.0))
+    bend = keyboard.notes()[0].bend
+    expect last <= bend <= last + 4
+    last = bend
+  }
+
+  expect last == 700
+}
+
+test "on a grid, a bend can follow the pads" {
+  options = Options { drag: :bend(cents_per_key: 100, max_cents: 2400) }
+  var keyboard = Keyboard.new(Layout.grid(3, 12, 48), options)
+  _ = keyboard.touch_down(1, keyboard.layout.keys[0].center())
+  expect keyboard.touch_move(1, keyboard.layout.keys[7].center()).notes == [:bend(48, 700)]
+}
+
+test "a bending finger that lands off the keys is in tune where it reaches one" {
+  var keyboard = piano(bending)
+  _ = keyboard.touch_down(1, front(-2.0))
+  expect keyboard.touch_move(1, on_c).notes == [:start(60, 100)]
+  expect keyboard.touch_move(1, on_d).notes == [:bend(60, 200)]
+}
+
+test "each finger bends only its own note" {
+  var keyboard = piano(bending)
+  _ = keyboard.touch_down(1, on_c)
+  _ = keyboard.touch_down(2, on_g)
+  expect keyboard.touch_move(2, front(3.5)).notes == [:bend(67, -200)]
+}
+
+test "the bends of two fingers on one note add up, within the limit" {
+  var keyboard = piano(bending)
+  _ = keyboard.touch_down(1, on_c)
+  _ = keyboard.touch_down(2, on_c)
+  expect keyboard.touch_move(1, on_d).notes == [:bend(60, 200)]
+  expect keyboard.touch_move(2, front(3.5)).notes == [:bend(60, 700)]
+  expect keyboard.touch_up(2).notes == [:bend(60, 200)]
+}
+
+test "a note that has yielded isn't bent" {
+  var keyboard = piano(Options { ..bending, max_notes: 1 })
+  _ = keyboard.touch_down(1, on_c)
+  _ = keyboard.touch_down(2, on_g)
+  expect keyboard.touch_move(1, on_d).notes == []
+}
+
+test "an infinite drag bends to the limit, and one that isn't a number changes nothing" {
+  var keyboard = piano(bending)
+  _ = keyboard.touch_down(1, on_c)
+  expect keyboard.touch_move(1, front(-F64.infinity())).notes == [:bend(60, -700)]
+  expect keyboard.touch_move(1, front(0.0 / 0.0)).notes == []
+}
+
+test "a wobble gives vibrato, and a slide ends in tune" {
+  var keyboard = piano(with_vibrato)
+  _ = keyboard.touch_down(1, on_c)
+  expect keyboard.touch_move(1, front(0.4)).notes == [:bend(60, -10)]
+  expect keyboard.touch_move(1, front(1.1)).notes == [:bend(60, 50)]
+  expect keyboard.touch_move(1, front(1.3)).notes == [:end(60, :released), :start(62, 100)]
+  expect keyboard.touch_move(1, on_d).notes == []
+}
