@@ -85,6 +85,20 @@ pub fn Keyboard.touch_up(edit self, finger: Int) -> Changes {
   @take_changes()
 }
 
+// A computer key goes down. It does nothing if the key is only repeating, or if its code isn't in
+// the layout's letters.
+pub fn Keyboard.key_down(edit self, code: Str, velocity: Velocity = default_velocity) -> Changes {
+  if @voices.has_holder(:letter(code)) { return Changes {} }
+  key = @layout.letters.get(code) else return Changes {}
+  @hold(:letter(code), key, velocity)
+  @take_changes()
+}
+
+pub fn Keyboard.key_up(edit self, code: Str) -> Changes {
+  @voices.release(:letter(code))
+  @take_changes()
+}
+
 // Shifts the notes that are played from now on. Those that are sounding keep their pitches.
 pub fn Keyboard.set_octave(edit self, octave: Octave) -> Changes {
   @octave = octave

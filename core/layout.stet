@@ -1,6 +1,7 @@
 // Where the keys are, and which one is under a point.
 
 import ./geometry { Point, Rect, fraction }
+import ./letters { grid_letters, piano_letters }
 import ./pitch { Pitch }
 
 pub type Key {
@@ -21,6 +22,8 @@ pub fn Key.center(self) -> Point { @areas[0].center() }
 // A key is named by its position in `keys`.
 pub type Layout {
   pub readonly keys: List<Key>,
+  // The key that each computer key plays, by a code such as "KeyA".
+  pub readonly letters: Map<Text, Size>,
   // The width of a white key or a pad, which a finger's moves are measured in.
   key_width: F64,
   // What counts as the same distance up or down.
@@ -30,7 +33,10 @@ pub type Layout {
 // How far a finger may stray and still only be wobbling, in widths of a white key or a pad.
 pub type Slack = F64 where it >= 0.0
 
-pub type LayoutError = reversed_range(lowest: Pitch, highest: Pitch) | pitch_out_of_range(Int)
+pub type LayoutError =
+  | reversed_range(lowest: Pitch, highest: Pitch)
+  | pitch_out_of_range(Int)
+  | no_such_key(code: Text, key: Size)
 
 LayoutError is Shown {
   fn text(self) -> Text {
@@ -38,8 +44,18 @@ LayoutError is Shown {
       :reversed_range(lowest, highest) =>
         "the lowest pitch, {lowest}, is above the highest, {highest}"
       :pitch_out_of_range(pitch) => "a pad would have the pitch {pitch}, which isn't from 0 to 127"
+      :no_such_key(code, key) => "{code} would play key {key}, which the layout doesn't have"
     }
   }
+}
+
+// Replaces the usual computer keys with the developer's own, whose codes can be any text.
+pub fn Layout.set_letters(edit self, take letters: Map<Text, Size>) fails LayoutError {
+  for code, key in letters {
+    if key >= @keys.size { fail :no_such_key(code, key) }
+  }
+
+  @letters = letters
 }
 
 // Returns the position of the key that's under a point, if there is one.
@@ -109,7 +125,8 @@ pub fn Layout.piano(lowest: Pitch, highest: Pitch) -> Layout fails LayoutError {
     keys.push(Key { pitch, bounds: Rect { ..front, top: 0.0 }, areas: [front, neck] })
   }
 
-  Layout { keys, key_width: fraction(white_width, width), key_depth: piano_key_depth }
+  letters = piano_letters(lowest, highest)
+  Layout { keys, letters, key_width: fraction(white_width, width), key_depth: piano_key_depth }
 }
 
 // With more rows or columns than there are pitches, a grid could only repeat one note along them.
@@ -143,5 +160,6 @@ pub fn Layout.grid(
     }
   }
 
-  Layout { keys, key_width: fraction(1, columns), key_depth: fraction(1, rows) }
+  letters = grid_letters(rows, columns)
+  Layout { keys, letters, key_width: fraction(1, columns), key_depth: fraction(1, rows) }
 }
