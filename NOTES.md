@@ -22,3 +22,4 @@ SPEC.md is a short brief, so these were decided here.
 - The bends of fingers on one note add up, as far as the bend range. A note that no finger holds goes back in tune.
 - A finger has no vibrato once it has slid, so a slide ends in tune.
 - A point that isn't a number is on no key, and leaves a bend as it was.
+- Playing a note that only a pedal keeps ends it and starts it again, and it then counts as the newest.

@@ -45,6 +45,10 @@ pub fn Keyboard.new(take layout: Layout, options: Options = Options {}) -> Keybo
 // Returns the notes that are sounding, with the oldest first.
 pub fn Keyboard.notes(self) -> [Note] { @voices.sounds.notes }
 
+pub fn Keyboard.is_sustain_down(self) -> Bool { @voices.is_sustain_down }
+
+pub fn Keyboard.is_sostenuto_down(self) -> Bool { @voices.is_sostenuto_down() }
+
 // Returns what a key plays in the current octave. It's none if there's no such key, or if the shift
 // has taken it beyond the range of pitches, where it's silent.
 pub fn Keyboard.pitch_of(self, key: Size) -> Pitch? {
@@ -96,6 +100,18 @@ pub fn Keyboard.key_down(edit self, code: Str, velocity: Velocity = default_velo
 
 pub fn Keyboard.key_up(edit self, code: Str) -> Changes {
   @voices.release(:letter(code))
+  @take_changes()
+}
+
+// While the sustain pedal is down, every note rings on after it's let go.
+pub fn Keyboard.set_sustain(edit self, is_down: Bool) -> Changes {
+  @voices.set_sustain(is_down)
+  @take_changes()
+}
+
+// The sostenuto pedal sustains just the pitches that were held as it went down.
+pub fn Keyboard.set_sostenuto(edit self, is_down: Bool) -> Changes {
+  @voices.set_sostenuto(is_down)
   @take_changes()
 }
 

@@ -35,6 +35,9 @@ pub fn Sounds.new(limit: NoteLimit) -> Sounds { Sounds { limit } }
 
 pub fn Sounds.has(self, pitch: Pitch) -> Bool { @notes.any(note => note.pitch == pitch) }
 
+// Returns the position of a pitch's note in `notes`.
+pub fn Sounds.find(self, pitch: Pitch) -> Size? { @notes.find_where(note => note.pitch == pitch) }
+
 pub fn Sounds.is_full(self) -> Bool { @notes.size >= @limit }
 
 pub fn Sounds.start(edit self, pitch: Pitch, velocity: Velocity) {

@@ -12,10 +12,20 @@ pub data Hold { holder: Holder, key: Size, pitch: Pitch, velocity: Velocity, ben
 // Which note gives way at the limit, among those that are needed least. A tie goes to the oldest.
 pub type Yielding = oldest | newest | lowest | highest | quietest
 
+// What keeps a note sounding. At the limit, a note of a lower rank gives way first.
+pub table Need | rank: Int {
+  sustained    | 0
+  held         | 1
+}
+
 pub type Voices {
   pub readonly sounds: Sounds,
   // A hold stays here even if its note yields, so it counts again if the pitch is struck again.
   pub readonly holds: List<Hold> = [],
+  pub readonly is_sustain_down: Bool = false,
+  // The pitches that were held when the sostenuto pedal went down. It's none while that pedal is
+  // up.
+  caught: List<Pitch>? = none,
   yielding: Yielding,
   bend_range: BendRange,
 }
@@ -28,8 +38,22 @@ pub fn Voices.has_holder(self, holder: Holder) -> Bool { @holds.any(hold => hold
 
 pub fn Voices.is_held(self, pitch: Pitch) -> Bool { @holds.any(hold => hold.pitch == pitch) }
 
+pub fn Voices.is_sostenuto_down(self) -> Bool { @caught is not none }
+
+// Returns the strongest thing that would keep a note of this pitch sounding.
+pub fn Voices.need(self, pitch: Pitch) -> Need? {
+  if @is_held(pitch) { return :held }
+  if @is_sustain_down or (@caught is some(pitches) and pitches.has(pitch)) { return :sustained }
+  none
+}
+
 // Puts a holder on a key. If it was on another, it leaves that one first, as in a slide.
 pub fn Voices.press(edit self, hold: Hold) {
+  // A note that's under a finger is shared. One that's only ringing on is struck again.
+  if @sounds.find(hold.pitch) is some(at) and not @is_held(hold.pitch) {
+    @sounds.end(at, :restruck)
+  }
+
   @holds.retain(other => other.holder != hold.holder)
   @holds.push(hold)
   @end_unneeded()
@@ -49,6 +73,18 @@ pub fn Voices.bend(edit self, holder: Holder, cents: Cents) {
   edit hold = @holds.first_where(each => each.holder == holder) else return
   hold.bend = cents
   @update_bends()
+}
+
+pub fn Voices.set_sustain(edit self, is_down: Bool) {
+  @is_sustain_down = is_down
+  @end_unneeded()
+}
+
+pub fn Voices.set_sostenuto(edit self, is_down: Bool) {
+  // A pedal reports many positions on its way down, and only the first one catches notes.
+  if is_down == @is_sostenuto_down() { return }
+  @caught = if is_down { @holds.map(hold => hold.pitch) } else { none }
+  @end_unneeded()
 }
 
 pub fn Voices.take_events(edit self) -> List<NoteEvent> { @sounds.take_events() }
@@ -74,6 +110,8 @@ fn Voices.least_needed(self) -> Size {
 fn Voices.yields_before(self, newer_at: Size, older_at: Size) -> Bool {
   newer = @sounds.notes[newer_at]
   older = @sounds.notes[older_at]
+  if @rank(newer.pitch) != @rank(older.pitch) { return @rank(newer.pitch) < @rank(older.pitch) }
+
   match @yielding {
     :oldest => false
     :newest => true
@@ -83,10 +121,14 @@ fn Voices.yields_before(self, newer_at: Size, older_at: Size) -> Bool {
   }
 }
 
+fn Voices.rank(self, pitch: Pitch) -> Int {
+  (@need(pitch) else panic("a note that nothing keeps has been ended")).rank
+}
+
 fn Voices.end_unneeded(edit self) {
   var at = 0
   while at < @sounds.notes.size {
-    if @is_held(@sounds.notes[at].pitch) { at += 1 } else { @sounds.end(at, :released) }
+    if @need(@sounds.notes[at].pitch) is none { @sounds.end(at, :released) } else { at += 1 }
   }
 }
 
