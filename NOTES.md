@@ -23,3 +23,5 @@ SPEC.md is a short brief, so these were decided here.
 - A finger has no vibrato once it has slid, so a slide ends in tune.
 - A point that isn't a number is on no key, and leaves a bend as it was.
 - Playing a note that only a pedal keeps ends it and starts it again, and it then counts as the newest.
+- The latch acts when a finger lifts, so turning it on catches a chord that's already held. With two fingers on a note, only the last to leave can toggle it.
+- A latched note that yields is no longer latched. Changing between `:toggle` and `:chord` keeps the latched notes.

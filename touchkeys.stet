@@ -21,6 +21,7 @@ pub type NoteLimit = sounds.NoteLimit
 pub type Drag = touch.Drag
 pub type BendRange = pitch.BendRange
 pub type Slack = layout.Slack
+pub type Latch = voices.Latch
 pub type Yielding = voices.Yielding
 
 // Where its keys are.

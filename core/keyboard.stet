@@ -5,7 +5,7 @@ import ./layout { Layout, Slack }
 import ./pitch { Pitch, Velocity }
 import ./sounds { Note, NoteEvent, NoteLimit }
 import ./touch { Drag, Touch }
-import ./voices { Hold, Holder, Voices, Yielding }
+import ./voices { Hold, Holder, Latch, Voices, Yielding }
 
 const default_velocity = 100
 
@@ -49,6 +49,8 @@ pub fn Keyboard.is_sustain_down(self) -> Bool { @voices.is_sustain_down }
 
 pub fn Keyboard.is_sostenuto_down(self) -> Bool { @voices.is_sostenuto_down() }
 
+pub fn Keyboard.latch(self) -> Latch { @voices.latch }
+
 // Returns what a key plays in the current octave. It's none if there's no such key, or if the shift
 // has taken it beyond the range of pitches, where it's silent.
 pub fn Keyboard.pitch_of(self, key: Size) -> Pitch? {
@@ -85,6 +87,13 @@ pub fn Keyboard.touch_move(edit self, finger: Int, point: Point) -> Changes {
 
 pub fn Keyboard.touch_up(edit self, finger: Int) -> Changes {
   _ = @touches.swap_remove(finger)
+  @voices.lift(:finger(finger))
+  @take_changes()
+}
+
+// The system took the touch away, say for a gesture of its own. It's a lift that latches nothing.
+pub fn Keyboard.touch_cancel(edit self, finger: Int) -> Changes {
+  _ = @touches.swap_remove(finger)
   @voices.release(:finger(finger))
   @take_changes()
 }
@@ -99,7 +108,7 @@ pub fn Keyboard.key_down(edit self, code: Str, velocity: Velocity = default_velo
 }
 
 pub fn Keyboard.key_up(edit self, code: Str) -> Changes {
-  @voices.release(:letter(code))
+  @voices.lift(:letter(code))
   @take_changes()
 }
 
@@ -112,6 +121,12 @@ pub fn Keyboard.set_sustain(edit self, is_down: Bool) -> Changes {
 // The sostenuto pedal sustains just the pitches that were held as it went down.
 pub fn Keyboard.set_sostenuto(edit self, is_down: Bool) -> Changes {
   @voices.set_sostenuto(is_down)
+  @take_changes()
+}
+
+// Turning the latch off lets go of the notes that it keeps.
+pub fn Keyboard.set_latch(edit self, latch: Latch) -> Changes {
+  @voices.set_latch(latch)
   @take_changes()
 }
 

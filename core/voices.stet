@@ -12,10 +12,19 @@ pub data Hold { holder: Holder, key: Size, pitch: Pitch, velocity: Velocity, ben
 // Which note gives way at the limit, among those that are needed least. A tie goes to the oldest.
 pub type Yielding = oldest | newest | lowest | highest | quietest
 
+// Whether a note stays on when its finger lifts. A note that a finger only slides off never does.
+pub type Latch =
+  | off
+  // One tap turns a note on, and the next turns it off.
+  | toggle
+  // A chord stays on until the next one, which begins with the first press after all have lifted.
+  | chord
+
 // What keeps a note sounding. At the limit, a note of a lower rank gives way first.
 pub table Need | rank: Int {
   sustained    | 0
-  held         | 1
+  latched      | 1
+  held         | 2
 }
 
 pub type Voices {
@@ -26,6 +35,8 @@ pub type Voices {
   // The pitches that were held when the sostenuto pedal went down. It's none while that pedal is
   // up.
   caught: List<Pitch>? = none,
+  pub readonly latch: Latch = :off,
+  latched: Set<Pitch> = Set(),
   yielding: Yielding,
   bend_range: BendRange,
 }
@@ -43,16 +54,18 @@ pub fn Voices.is_sostenuto_down(self) -> Bool { @caught is not none }
 // Returns the strongest thing that would keep a note of this pitch sounding.
 pub fn Voices.need(self, pitch: Pitch) -> Need? {
   if @is_held(pitch) { return :held }
+  if @latched.has(pitch) { return :latched }
   if @is_sustain_down or (@caught is some(pitches) and pitches.has(pitch)) { return :sustained }
   none
 }
 
 // Puts a holder on a key. If it was on another, it leaves that one first, as in a slide.
 pub fn Voices.press(edit self, hold: Hold) {
-  // A note that's under a finger is shared. One that's only ringing on is struck again.
-  if @sounds.find(hold.pitch) is some(at) and not @is_held(hold.pitch) {
+  if @sounds.find(hold.pitch) is some(at) and @is_struck_again(hold.pitch) {
     @sounds.end(at, :restruck)
   }
+
+  if @latch == :chord and @holds.is_empty() { @latched.clear() }
 
   @holds.retain(other => other.holder != hold.holder)
   @holds.push(hold)
@@ -61,7 +74,21 @@ pub fn Voices.press(edit self, hold: Hold) {
   @update_bends()
 }
 
-// Takes a holder off its key, if it's on one.
+// Takes a holder off its key as a player means to, which the latch answers.
+pub fn Voices.lift(edit self, holder: Holder) {
+  pitch = @holds.first_where(hold => hold.holder == holder)?.pitch else return
+  is_last = not @holds.any(hold => hold.pitch == pitch and hold.holder != holder)
+  match @latch {
+    :off => {}
+    :toggle if not is_last => {}
+    :toggle if @latched.has(pitch) => _ = @latched.swap_remove(pitch)
+    :toggle | :chord => if @sounds.has(pitch) { @latched.add(pitch) }
+  }
+
+  @release(holder)
+}
+
+// Takes a holder off its key, if it's on one, and leaves the latch as it was.
 pub fn Voices.release(edit self, holder: Holder) {
   @holds.retain(hold => hold.holder != holder)
   @end_unneeded()
@@ -87,10 +114,27 @@ pub fn Voices.set_sostenuto(edit self, is_down: Bool) {
   @end_unneeded()
 }
 
+pub fn Voices.set_latch(edit self, latch: Latch) {
+  @latch = latch
+  if latch == :off { @latched.clear() }
+  @end_unneeded()
+}
+
 pub fn Voices.take_events(edit self) -> List<NoteEvent> { @sounds.take_events() }
 
+// A note that's under a finger is shared, and one that's toggled on is only touched to turn it off.
+// Any other that's still ringing is struck again.
+fn Voices.is_struck_again(self, pitch: Pitch) -> Bool {
+  not @is_held(pitch) and not (@latch == :toggle and @latched.has(pitch))
+}
+
 fn Voices.start(edit self, pitch: Pitch, velocity: Velocity) {
-  if @sounds.is_full() { @sounds.end(@least_needed(), :yielded) }
+  if @sounds.is_full() {
+    at = @least_needed()
+    _ = @latched.swap_remove(@sounds.notes[at].pitch)
+    @sounds.end(at, :yielded)
+  }
+
   @sounds.start(pitch, velocity)
 }
 
