@@ -136,6 +136,15 @@ pub fn Keyboard.set_octave(edit self, octave: Octave) -> Changes {
   @take_changes()
 }
 
+// Ends every note, forgets every finger and computer key, and lifts both pedals. Call it when the
+// window loses the focus, since the lifts will then never arrive, and before dropping the keyboard.
+// The octave and the kind of latch stay as they are.
+pub fn Keyboard.release_all(edit self) -> Changes {
+  @touches.clear()
+  @voices.release_all()
+  @take_changes()
+}
+
 // Moves a holder onto a key, or just off its last one if there's nothing there to play.
 fn Keyboard.hold(edit self, holder: Holder, place: Size?, velocity: Velocity) {
   if place is some(key) and @pitch_of(key) is some(pitch) {

@@ -120,6 +120,14 @@ pub fn Voices.set_latch(edit self, latch: Latch) {
   @end_unneeded()
 }
 
+pub fn Voices.release_all(edit self) {
+  @holds.clear()
+  @latched.clear()
+  @is_sustain_down = false
+  @caught = none
+  @end_unneeded()
+}
+
 pub fn Voices.take_events(edit self) -> List<NoteEvent> { @sounds.take_events() }
 
 // A note that's under a finger is shared, and one that's toggled on is only touched to turn it off.

@@ -63,3 +63,24 @@ test "a bent note goes back in tune when it's left to the pedal" {
   expect keyboard.touch_move(1, on_d).notes == [:bend(60, 100)]
   expect keyboard.touch_up(1).notes == [:bend(60, 0)]
 }
+
+test "releasing all ends each note once, whatever kept it, and late input does nothing" {
+  var keyboard = piano()
+  _ = keyboard.set_latch(:toggle)
+  _ = keyboard.key_down("KeyA")
+  _ = keyboard.key_up("KeyA")
+  _ = keyboard.touch_down(1, on_d)
+  _ = keyboard.set_sostenuto(true)
+  _ = keyboard.set_sustain(true)
+  _ = keyboard.touch_move(1, on_e)
+  _ = keyboard.key_down("KeyG")
+  ended = keyboard.release_all().notes
+  expect ended
+    == [:end(60, :released), :end(62, :released), :end(64, :released), :end(67, :released)]
+  expect not keyboard.is_sustain_down() and not keyboard.is_sostenuto_down()
+  expect keyboard.latch() == :toggle
+
+  expect keyboard.touch_move(1, on_g).notes == []
+  expect keyboard.touch_up(1).notes == []
+  expect keyboard.key_up("KeyG").notes == []
+}
