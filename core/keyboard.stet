@@ -16,6 +16,10 @@ pub data Options {
   // How many notes may sound at once.
   max_notes: NoteLimit = 16,
   yielding: Yielding = :oldest,
+  // Whether a note that yielded while it was held starts again once there's room, as on a
+  // synthesizer with one voice. It's off by default, since a large chord would blip as its fingers
+  // lifted.
+  resumes: Bool = false,
   drag: Drag = :slide(vibrato: 0),
   // How far a finger may stray and still only be wobbling, in key widths. It's measured from the
   // key's edge for a slide, and from where the finger landed for a bend.
@@ -38,7 +42,8 @@ pub type Keyboard {
 }
 
 pub fn Keyboard.new(take layout: Layout, options: Options = Options {}) -> Keyboard {
-  voices = Voices.new(options.max_notes, options.yielding, options.drag.bend_range())
+  voices =
+    Voices.new(options.max_notes, options.yielding, options.resumes, options.drag.bend_range())
   Keyboard { layout, options, voices }
 }
 

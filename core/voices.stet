@@ -38,11 +38,17 @@ pub type Voices {
   pub readonly latch: Latch = :off,
   latched: Set<Pitch> = Set(),
   yielding: Yielding,
+  resumes: Bool,
   bend_range: BendRange,
 }
 
-pub fn Voices.new(limit: NoteLimit, yielding: Yielding, bend_range: BendRange = 0) -> Voices {
-  Voices { sounds: Sounds.new(limit), yielding, bend_range }
+pub fn Voices.new(
+  limit: NoteLimit,
+  yielding: Yielding,
+  resumes: Bool = false,
+  bend_range: BendRange = 0,
+) -> Voices {
+  Voices { sounds: Sounds.new(limit), yielding, resumes, bend_range }
 }
 
 pub fn Voices.has_holder(self, holder: Holder) -> Bool { @holds.any(hold => hold.holder == holder) }
@@ -71,6 +77,7 @@ pub fn Voices.press(edit self, hold: Hold) {
   @holds.push(hold)
   @end_unneeded()
   if not @sounds.has(hold.pitch) { @start(hold.pitch, hold.velocity) }
+  if @resumes { @resume() }
   @update_bends()
 }
 
@@ -92,6 +99,7 @@ pub fn Voices.lift(edit self, holder: Holder) {
 pub fn Voices.release(edit self, holder: Holder) {
   @holds.retain(hold => hold.holder != holder)
   @end_unneeded()
+  if @resumes { @resume() }
   @update_bends()
 }
 
@@ -144,6 +152,17 @@ fn Voices.start(edit self, pitch: Pitch, velocity: Velocity) {
   }
 
   @sounds.start(pitch, velocity)
+}
+
+// Starts the notes that yielded and are still held, newest first, while there are voices that no
+// finger is using.
+fn Voices.resume(edit self) {
+  for at in reverse 0..@holds.size {
+    Hold { pitch, velocity, .. } = @holds[at]
+    if @sounds.has(pitch) { continue }
+    if @sounds.is_full() and @is_held(@sounds.notes[@least_needed()].pitch) { return }
+    @start(pitch, velocity)
+  }
 }
 
 // Returns the position of the note that gives way next.

@@ -59,3 +59,28 @@ test "a finger whose note yielded still holds that pitch if it's struck again" {
   expect voices.up(3) == []
   expect voices.up(1) == [:end(60, :released)]
 }
+
+test "held notes that yielded resume, newest first" {
+  var voices = Voices.new(1, :oldest, resumes: true)
+  _ = voices.down(1, 60, velocity: 40)
+  _ = voices.down(2, 62)
+  _ = voices.down(3, 64)
+  expect voices.up(3) == [:end(64, :released), :start(62, 100)]
+  expect voices.up(2) == [:end(62, :released), :start(60, 40)]
+  expect voices.up(1) == [:end(60, :released)]
+}
+
+test "a held note resumes in place of one that only the pedal keeps" {
+  var voices = Voices.new(1, :oldest, resumes: true)
+  voices.set_sustain(true)
+  _ = voices.down(1, 60)
+  _ = voices.down(2, 62)
+  expect voices.up(2) == [:end(62, :yielded), :start(60, 100)]
+}
+
+test "a slide doesn't let a waiting note in between its keys" {
+  var voices = Voices.new(1, :oldest, resumes: true)
+  _ = voices.down(1, 48)
+  _ = voices.down(2, 60)
+  expect voices.down(2, 62) == [:end(60, :released), :start(62, 100)]
+}
