@@ -6,6 +6,7 @@
 pub module
 
 import ./core/geometry
+import ./core/highlights
 import ./core/keyboard
 import ./core/layout
 import ./core/pitch
@@ -37,6 +38,8 @@ pub type Rect = geometry.Rect
 pub type Changes = keyboard.Changes
 pub type NoteEvent = sounds.NoteEvent
 pub type Ending = sounds.Ending
+pub type KeyHighlight = highlights.KeyHighlight
+pub type Highlight = highlights.Highlight
 pub type Note = sounds.Note
 pub type Pitch = pitch.Pitch
 pub type Velocity = pitch.Velocity

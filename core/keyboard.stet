@@ -1,6 +1,7 @@
 // The instrument itself. It turns each input into holds on keys, and reports what changed.
 
 import ./geometry { Point }
+import ./highlights { Highlight, KeyHighlight, changed_highlights, highlights_for }
 import ./layout { Layout, Slack }
 import ./pitch { Pitch, Velocity }
 import ./sounds { Note, NoteEvent, NoteLimit }
@@ -30,12 +31,16 @@ pub data Options {
 pub data Changes {
   // For the synthesizer, which has to play them in this order.
   notes: List<NoteEvent> = [],
+  // For the screen. It has just the keys that look different now.
+  highlights: List<KeyHighlight> = [],
 }
 
 pub type Keyboard {
   pub readonly layout: Layout,
   pub readonly options: Options,
   pub readonly octave: Octave = 0,
+  // How each of the layout's keys looks.
+  pub readonly highlights: List<Highlight>,
   // Every finger that's down, even off the keys, since it may slide onto one.
   touches: Map<Int, Touch> = Map(),
   voices: Voices,
@@ -44,7 +49,8 @@ pub type Keyboard {
 pub fn Keyboard.new(take layout: Layout, options: Options = Options {}) -> Keyboard {
   voices =
     Voices.new(options.max_notes, options.yielding, options.resumes, options.drag.bend_range())
-  Keyboard { layout, options, voices }
+  highlights = List.filled(layout.keys.size, Highlight.off)
+  Keyboard { layout, options, highlights, voices }
 }
 
 // Returns the notes that are sounding, with the oldest first.
@@ -83,11 +89,15 @@ pub fn Keyboard.touch_move(edit self, finger: Int, point: Point) -> Changes {
   edit touch = @touches.get(finger) else return Changes {}
   if touch.move_to(point, @layout, @options.drag, @options.slack) {
     @hold(:finger(finger), touch.key, touch.velocity)
-  } else if touch.bend_at(point, @layout, @options.drag, @options.slack) is some(cents) {
+    return @take_changes()
+  }
+
+  if touch.bend_at(point, @layout, @options.drag, @options.slack) is some(cents) {
     @voices.bend(:finger(finger), cents)
   }
 
-  @take_changes()
+  // Most inputs are moves within a key, which can't change a highlight.
+  Changes { notes: @voices.take_events() }
 }
 
 pub fn Keyboard.touch_up(edit self, finger: Int) -> Changes {
@@ -159,4 +169,8 @@ fn Keyboard.hold(edit self, holder: Holder, place: Size?, velocity: Velocity) {
   }
 }
 
-fn Keyboard.take_changes(edit self) -> Changes { Changes { notes: @voices.take_events() } }
+fn Keyboard.take_changes(edit self) -> Changes {
+  pitches = List.filled_by(@layout.keys.size, key => @pitch_of(key))
+  before = replace(edit @highlights, highlights_for(pitches, @voices))
+  Changes { notes: @voices.take_events(), highlights: changed_highlights(before, @highlights) }
+}

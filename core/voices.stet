@@ -65,6 +65,10 @@ pub fn Voices.need(self, pitch: Pitch) -> Need? {
   none
 }
 
+pub fn Voices.need_of_sounding(self, pitch: Pitch) -> Need {
+  @need(pitch) else panic("a note that nothing keeps has been ended")
+}
+
 // Puts a holder on a key. If it was on another, it leaves that one first, as in a slide.
 pub fn Voices.press(edit self, hold: Hold) {
   if @sounds.find(hold.pitch) is some(at) and @is_struck_again(hold.pitch) {
@@ -181,7 +185,9 @@ fn Voices.least_needed(self) -> Size {
 fn Voices.yields_before(self, newer_at: Size, older_at: Size) -> Bool {
   newer = @sounds.notes[newer_at]
   older = @sounds.notes[older_at]
-  if @rank(newer.pitch) != @rank(older.pitch) { return @rank(newer.pitch) < @rank(older.pitch) }
+  newer_rank = @need_of_sounding(newer.pitch).rank
+  older_rank = @need_of_sounding(older.pitch).rank
+  if newer_rank != older_rank { return newer_rank < older_rank }
 
   match @yielding {
     :oldest => false
@@ -190,10 +196,6 @@ fn Voices.yields_before(self, newer_at: Size, older_at: Size) -> Bool {
     :highest => newer.pitch > older.pitch
     :quietest => newer.velocity < older.velocity
   }
-}
-
-fn Voices.rank(self, pitch: Pitch) -> Int {
-  (@need(pitch) else panic("a note that nothing keeps has been ended")).rank
 }
 
 fn Voices.end_unneeded(edit self) {
