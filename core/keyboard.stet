@@ -5,6 +5,7 @@ import ./highlights { Highlight, KeyHighlight, changed_highlights, highlights_fo
 import ./layout { Layout, Slack }
 import ./pitch { Pitch, Velocity }
 import ./sounds { Note, NoteEvent, NoteLimit }
+import ./stream { ends, is_playable, starts }
 import ./touch { Drag, Touch }
 import ./voices { Hold, Holder, Latch, Voices, Yielding }
 
@@ -45,8 +46,13 @@ pub type Keyboard {
   touches: Map<Int, Touch> = Map(),
   voices: Voices,
 }
+  claim every pub method {
+    if (old self).is_at_rest() { @is_at_rest() }
+  }
 
 pub fn Keyboard.new(take layout: Layout, options: Options = Options {}) -> Keyboard {
+  claim result.reported().is_empty() and result.is_at_rest()
+
   voices =
     Voices.new(options.max_notes, options.yielding, options.resumes, options.drag.bend_range())
   highlights = List.filled(layout.keys.size, Highlight.off)
@@ -155,6 +161,8 @@ pub fn Keyboard.set_octave(edit self, octave: Octave) -> Changes {
 // window loses the focus, since the lifts will then never arrive, and before dropping the keyboard.
 // The octave and the kind of latch stay as they are.
 pub fn Keyboard.release_all(edit self) -> Changes {
+  claim every pitch: Pitch { starts(@reported(), pitch) == ends(@reported(), pitch) }
+
   @touches.clear()
   @voices.release_all()
   @take_changes()
@@ -173,4 +181,12 @@ fn Keyboard.take_changes(edit self) -> Changes {
   pitches = List.filled_by(@layout.keys.size, key => @pitch_of(key))
   before = replace(edit @highlights, highlights_for(pitches, @voices))
   Changes { notes: @voices.take_events(), highlights: changed_highlights(before, @highlights) }
+}
+
+// Every note event that this keyboard has returned.
+pub spec fn Keyboard.reported(self) -> [NoteEvent] { @voices.sounds.sent }
+
+// This holds between inputs.
+pub spec fn Keyboard.is_at_rest(self) -> Bool {
+  @voices.sounds.unsent.is_empty() and @voices.sounds.limit == @options.max_notes
 }

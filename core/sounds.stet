@@ -2,6 +2,7 @@
 // can change either, so the two can't drift apart.
 
 import ./pitch { Cents, Pitch, Velocity }
+import ./stream { ends, is_playable, starts, voices_in_use }
 
 // Only one note sounds at each pitch, so the pitch says which note an event is about.
 pub type NoteEvent =
@@ -28,8 +29,24 @@ pub type Sounds {
   pub readonly limit: NoteLimit,
   // The oldest comes first.
   pub readonly notes: List<Note> = [],
-  unsent: List<NoteEvent> = [],
+  pub readonly unsent: List<NoteEvent> = [],
+  // All that `take_events` has returned.
+  pub readonly sent: ProofOnly<List<NoteEvent>> = proof_only([]),
 }
+  claim is_playable(@sent + @unsent, @limit)
+  claim voices_in_use(@sent + @unsent) == @notes.size <= @limit
+
+  // Every note that has started has ended too, unless it's in `notes`.
+  claim every pitch: Pitch {
+    starts(@sent + @unsent, pitch) - ends(@sent + @unsent, pitch)
+      == @notes.count(note => note.pitch == pitch)
+  }
+
+  claim every i in 0..@notes.size {
+    every j in 0..i { @notes[i].pitch != @notes[j].pitch }
+  }
+
+  claim every method except [take_events] { @sent == old @sent }
 
 pub fn Sounds.new(limit: NoteLimit) -> Sounds { Sounds { limit } }
 
@@ -41,7 +58,7 @@ pub fn Sounds.find(self, pitch: Pitch) -> Size? { @notes.find_where(note => note
 pub fn Sounds.is_full(self) -> Bool { @notes.size >= @limit }
 
 pub fn Sounds.start(edit self, pitch: Pitch, velocity: Velocity) {
-  require not @has(pitch) and not @is_full()
+  proved require not @has(pitch) and not @is_full()
 
   @notes.push(Note { pitch, velocity })
   @unsent.push(:start(pitch, velocity))
@@ -65,4 +82,9 @@ pub fn Sounds.end(edit self, at: Size, why: Ending) {
 }
 
 // Returns the events since the last call, in order.
-pub fn Sounds.take_events(edit self) -> List<NoteEvent> { replace(edit @unsent, []) }
+pub fn Sounds.take_events(edit self) -> List<NoteEvent> {
+  claim @sent == old @sent + result and @unsent.is_empty()
+
+  @sent = proof_only(@sent + @unsent)
+  replace(edit @unsent, [])
+}

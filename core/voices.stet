@@ -41,6 +41,8 @@ pub type Voices {
   resumes: Bool,
   bend_range: BendRange,
 }
+  claim every method except [take_events] { @sounds.sent == old @sounds.sent }
+  claim every method { @sounds.limit == old @sounds.limit }
 
 pub fn Voices.new(
   limit: NoteLimit,
@@ -133,6 +135,8 @@ pub fn Voices.set_latch(edit self, latch: Latch) {
 }
 
 pub fn Voices.release_all(edit self) {
+  claim @sounds.notes.is_empty()
+
   @holds.clear()
   @latched.clear()
   @is_sustain_down = false
@@ -149,6 +153,8 @@ fn Voices.is_struck_again(self, pitch: Pitch) -> Bool {
 }
 
 fn Voices.start(edit self, pitch: Pitch, velocity: Velocity) {
+  proved require not @sounds.has(pitch)
+
   if @sounds.is_full() {
     at = @least_needed()
     _ = @latched.swap_remove(@sounds.notes[at].pitch)
@@ -199,8 +205,13 @@ fn Voices.yields_before(self, newer_at: Size, older_at: Size) -> Bool {
 }
 
 fn Voices.end_unneeded(edit self) {
+  claim every note in @sounds.notes { @need(note.pitch) is not none }
+
   var at = 0
   while at < @sounds.notes.size {
+    invariant at <= @sounds.notes.size
+      and every i in 0..at { @need(@sounds.notes[i].pitch) is not none }
+
     if @need(@sounds.notes[at].pitch) is none { @sounds.end(at, :released) } else { at += 1 }
   }
 }

@@ -1,0 +1,29 @@
+// What a synthesizer needs of the events that it's sent. The claims in the other modules are
+// written in these terms, which look only at the events.
+
+import ./sounds { NoteEvent }
+
+pub spec fn starts(events: [NoteEvent], pitch: Int) -> Int {
+  events.count(event => event is :start(started, _) and started == pitch)
+}
+
+pub spec fn ends(events: [NoteEvent], pitch: Int) -> Int {
+  events.count(event => event is :end(ended, _) and ended == pitch)
+}
+
+// How many notes have started and not ended.
+pub spec fn voices_in_use(events: [NoteEvent]) -> Int {
+  events.count(event => event is :start(_, _)) - events.count(event => event is :end(_, _))
+}
+
+// A note starts only if its pitch is silent and a voice is free, and it bends or ends only while
+// it's sounding. So no note ends twice.
+pub spec fn is_playable(events: [NoteEvent], limit: Int) -> Bool {
+  last = events.last() else return true
+  before = events[..events.size - 1]
+  is_playable(before, limit) and match last {
+    :start(pitch, _) =>
+      starts(before, pitch) == ends(before, pitch) and voices_in_use(before) < limit
+    :bend(pitch, _) | :end(pitch, _) => starts(before, pitch) == ends(before, pitch) + 1
+  }
+}

@@ -1,0 +1,55 @@
+// Laws about whole sessions. This file is only here for its proofs, and users can't import it.
+
+import ./core/stream { ends, is_playable, starts }
+import ./touchkeys {
+  Changes, Keyboard, Latch, Layout, NoteEvent, Octave, Options, Pitch, Point, Velocity,
+}
+
+pub type Input =
+  | touch_down(Int, Point, Velocity)
+  | touch_move(Int, Point)
+  | touch_up(Int)
+  | touch_cancel(Int)
+  | key_down(Text, Velocity)
+  | key_up(Text)
+  | sustain(Bool)
+  | sostenuto(Bool)
+  | latch(Latch)
+  | octave(Octave)
+  | release_all
+
+// Whatever is played, a synthesizer hears each note that starts end exactly once, and never has
+// more notes than the limit.
+pub fn play_session(layout: Layout, options: Options, inputs: [Input]) -> List<NoteEvent> {
+  claim is_playable(result, options.max_notes)
+  claim every pitch: Pitch { starts(result, pitch) == ends(result, pitch) }
+
+  var keyboard = Keyboard.new(layout, options), heard = List<NoteEvent>()
+  for input in inputs {
+    invariant heard == keyboard.reported() and keyboard.is_at_rest()
+    invariant keyboard.options.max_notes == options.max_notes
+
+    heard.append(respond(edit keyboard, input).notes)
+  }
+
+  heard + keyboard.release_all().notes
+}
+
+fn respond(edit keyboard: Keyboard, input: Input) -> Changes {
+  claim keyboard.reported() == (old keyboard).reported() + result.notes
+  claim if (old keyboard).is_at_rest() { keyboard.is_at_rest() }
+
+  match input {
+    :touch_down(finger, point, velocity) => keyboard.touch_down(finger, point, velocity)
+    :touch_move(finger, point) => keyboard.touch_move(finger, point)
+    :touch_up(finger) => keyboard.touch_up(finger)
+    :touch_cancel(finger) => keyboard.touch_cancel(finger)
+    :key_down(code, velocity) => keyboard.key_down(code, velocity)
+    :key_up(code) => keyboard.key_up(code)
+    :sustain(is_down) => keyboard.set_sustain(is_down)
+    :sostenuto(is_down) => keyboard.set_sostenuto(is_down)
+    :latch(latch) => keyboard.set_latch(latch)
+    :octave(octave) => keyboard.set_octave(octave)
+    :release_all => keyboard.release_all()
+  }
+}
