@@ -53,3 +53,12 @@ fn respond(edit keyboard: Keyboard, input: Input) -> Changes {
     :release_all => keyboard.release_all()
   }
 }
+
+// With both pedals up and the latch off, the only notes that haven't ended are those that are held.
+pub proof fn no_note_is_stuck(keyboard: Keyboard, pitch: Pitch) {
+  require keyboard.is_at_rest() and not keyboard.is_held(pitch)
+  require not keyboard.is_sustain_down() and not keyboard.is_sostenuto_down()
+  require keyboard.latch() == :off
+
+  claim starts(keyboard.reported(), pitch) == ends(keyboard.reported(), pitch)
+}

@@ -188,5 +188,12 @@ pub spec fn Keyboard.reported(self) -> [NoteEvent] { @voices.sounds.sent }
 
 // This holds between inputs.
 pub spec fn Keyboard.is_at_rest(self) -> Bool {
-  @voices.sounds.unsent.is_empty() and @voices.sounds.limit == @options.max_notes
+  @voices.sounds.unsent.is_empty()
+    and @voices.sounds.limit == @options.max_notes
+    and @voices.has_no_stuck_note()
+}
+
+// Whether a finger or a computer key is down for this pitch.
+pub spec fn Keyboard.is_held(self, pitch: Int) -> Bool {
+  any hold in @voices.holds { hold.pitch == pitch }
 }

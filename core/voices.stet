@@ -1,7 +1,7 @@
 // Decides which notes sound, from what's holding them. It knows nothing of where the keys are.
 
 import ./pitch { BendRange, Cents, Pitch, Velocity }
-import ./sounds { NoteEvent, NoteLimit, Sounds }
+import ./sounds { Note, NoteEvent, NoteLimit, Sounds }
 
 pub type Holder = finger(Int) | letter(Text)
 
@@ -43,6 +43,9 @@ pub type Voices {
 }
   claim every method except [take_events] { @sounds.sent == old @sounds.sent }
   claim every method { @sounds.limit == old @sounds.limit }
+  claim every pub method {
+    if (old self).has_no_stuck_note() { @has_no_stuck_note() }
+  }
 
 pub fn Voices.new(
   limit: NoteLimit,
@@ -50,6 +53,8 @@ pub fn Voices.new(
   resumes: Bool = false,
   bend_range: BendRange = 0,
 ) -> Voices {
+  claim result.has_no_stuck_note()
+
   Voices { sounds: Sounds.new(limit), yielding, resumes, bend_range }
 }
 
@@ -154,6 +159,7 @@ fn Voices.is_struck_again(self, pitch: Pitch) -> Bool {
 
 fn Voices.start(edit self, pitch: Pitch, velocity: Velocity) {
   proved require not @sounds.has(pitch)
+  claim if (old self).has_no_stuck_note() and @is_held(pitch) { @has_no_stuck_note() }
 
   if @sounds.is_full() {
     at = @least_needed()
@@ -167,7 +173,11 @@ fn Voices.start(edit self, pitch: Pitch, velocity: Velocity) {
 // Starts the notes that yielded and are still held, newest first, while there are voices that no
 // finger is using.
 fn Voices.resume(edit self) {
+  claim if (old self).has_no_stuck_note() { @has_no_stuck_note() }
+
   for at in reverse 0..@holds.size {
+    invariant if (old self).has_no_stuck_note() { @has_no_stuck_note() }
+
     Hold { pitch, velocity, .. } = @holds[at]
     if @sounds.has(pitch) { continue }
     if @sounds.is_full() and @is_held(@sounds.notes[@least_needed()].pitch) { return }
@@ -219,9 +229,29 @@ fn Voices.end_unneeded(edit self) {
 // The bends of a note's holders add up, so the pitch doesn't flicker between two moving fingers,
 // and a note that no finger holds is back in tune.
 fn Voices.update_bends(edit self) {
+  claim same_pitches(@sounds.notes, old @sounds.notes)
+
   for at in 0..@sounds.notes.size {
+    invariant same_pitches(@sounds.notes, old @sounds.notes)
+
     pitch = @sounds.notes[at].pitch
     total = @holds.sum(hold => if hold.pitch == pitch { hold.bend } else { 0 })
     @sounds.bend(at, total.clamp(-@bend_range, @bend_range))
   }
+}
+
+// The claims above are written in terms of these definitions.
+
+// Something that the player can undo keeps each note.
+pub spec fn Voices.has_no_stuck_note(self) -> Bool {
+  (if @latch == :off { @latched.is_empty() }) and every note in @sounds.notes {
+    (any hold in @holds { hold.pitch == note.pitch })
+      or @latched.has(note.pitch)
+      or @is_sustain_down
+      or (@caught is some(pitches) and pitches.has(note.pitch))
+  }
+}
+
+spec fn same_pitches(a: [Note], b: [Note]) -> Bool {
+  a.size == b.size and every i in 0..a.size { a[i].pitch == b[i].pitch }
 }
