@@ -82,6 +82,13 @@ pub fn Keyboard.touch_down(
   point: Point,
   velocity: Velocity = default_velocity,
 ) -> Changes {
+  claim @others(:finger(finger)) == (old self).others(:finger(finger))
+  claim if (old self).is_at_rest() {
+    @voices.is_full_of_held_notes() or spares(result.notes, @others(:finger(finger)))
+  }
+
+  claim if @layout.key_at(point) is some(key) { @plays(:finger(finger), key) }
+
   // If this finger is down already, its lift was lost on the way here.
   @voices.release(:finger(finger))
   touch = Touch.new(@layout, point, velocity)
@@ -92,6 +99,11 @@ pub fn Keyboard.touch_down(
 
 // A finger moves. It does nothing if the finger isn't down, as when a mouse only hovers.
 pub fn Keyboard.touch_move(edit self, finger: Int, point: Point) -> Changes {
+  claim @others(:finger(finger)) == (old self).others(:finger(finger))
+  claim if (old self).is_at_rest() {
+    @voices.is_full_of_held_notes() or spares(result.notes, @others(:finger(finger)))
+  }
+
   edit touch = @touches.get(finger) else return Changes {}
   if touch.move_to(point, @layout, @options.drag, @options.slack) {
     @hold(:finger(finger), touch.key, touch.velocity)
@@ -107,6 +119,9 @@ pub fn Keyboard.touch_move(edit self, finger: Int, point: Point) -> Changes {
 }
 
 pub fn Keyboard.touch_up(edit self, finger: Int) -> Changes {
+  claim @voices.holds == (old self).others(:finger(finger))
+  claim if (old self).is_at_rest() { spares(result.notes, @voices.holds) }
+
   _ = @touches.swap_remove(finger)
   @voices.lift(:finger(finger))
   @take_changes()
@@ -114,6 +129,9 @@ pub fn Keyboard.touch_up(edit self, finger: Int) -> Changes {
 
 // The system took the touch away, say for a gesture of its own. It's a lift that latches nothing.
 pub fn Keyboard.touch_cancel(edit self, finger: Int) -> Changes {
+  claim @voices.holds == (old self).others(:finger(finger))
+  claim if (old self).is_at_rest() { spares(result.notes, @voices.holds) }
+
   _ = @touches.swap_remove(finger)
   @voices.release(:finger(finger))
   @take_changes()
@@ -122,6 +140,15 @@ pub fn Keyboard.touch_cancel(edit self, finger: Int) -> Changes {
 // A computer key goes down. It does nothing if the key is only repeating, or if its code isn't in
 // the layout's letters.
 pub fn Keyboard.key_down(edit self, code: Str, velocity: Velocity = default_velocity) -> Changes {
+  claim @others(:letter(code)) == (old self).others(:letter(code))
+  claim if (old self).is_at_rest() {
+    @voices.is_full_of_held_notes() or spares(result.notes, @others(:letter(code)))
+  }
+
+  claim if not (old @voices).has_holder(:letter(code)) and @layout.letters.get(code) is some(key) {
+    @plays(:letter(code), key)
+  }
+
   if @voices.has_holder(:letter(code)) { return Changes {} }
   key = @layout.letters.get(code) else return Changes {}
   @hold(:letter(code), key, velocity)
@@ -129,30 +156,48 @@ pub fn Keyboard.key_down(edit self, code: Str, velocity: Velocity = default_velo
 }
 
 pub fn Keyboard.key_up(edit self, code: Str) -> Changes {
+  claim @voices.holds == (old self).others(:letter(code))
+  claim if (old self).is_at_rest() { spares(result.notes, @voices.holds) }
+
   @voices.lift(:letter(code))
   @take_changes()
 }
 
 // While the sustain pedal is down, every note rings on after it's let go.
 pub fn Keyboard.set_sustain(edit self, is_down: Bool) -> Changes {
+  claim @is_sustain_down() == is_down
+  claim @voices.holds == old @voices.holds
+  claim if (old self).is_at_rest() { spares(result.notes, @voices.holds) }
+
   @voices.set_sustain(is_down)
   @take_changes()
 }
 
 // The sostenuto pedal sustains just the pitches that were held as it went down.
 pub fn Keyboard.set_sostenuto(edit self, is_down: Bool) -> Changes {
+  claim @is_sostenuto_down() == is_down
+  claim @voices.holds == old @voices.holds
+  claim if (old self).is_at_rest() { spares(result.notes, @voices.holds) }
+
   @voices.set_sostenuto(is_down)
   @take_changes()
 }
 
 // Turning the latch off lets go of the notes that it keeps.
 pub fn Keyboard.set_latch(edit self, latch: Latch) -> Changes {
+  claim @latch() == latch
+  claim @voices.holds == old @voices.holds
+  claim if (old self).is_at_rest() { spares(result.notes, @voices.holds) }
+
   @voices.set_latch(latch)
   @take_changes()
 }
 
 // Shifts the notes that are played from now on. Those that are sounding keep their pitches.
 pub fn Keyboard.set_octave(edit self, octave: Octave) -> Changes {
+  claim @voices.holds == old @voices.holds
+  claim if (old self).is_at_rest() { spares(result.notes, @voices.holds) }
+
   @octave = octave
   @take_changes()
 }
@@ -170,6 +215,12 @@ pub fn Keyboard.release_all(edit self) -> Changes {
 
 // Moves a holder onto a key, or just off its last one if there's nothing there to play.
 fn Keyboard.hold(edit self, holder: Holder, place: Size?, velocity: Velocity) {
+  claim @others(holder) == (old self).others(holder)
+  claim if place is some(key) { @plays(holder, key) }
+  claim @voices.is_full_of_held_notes() or every other in @others(holder) {
+    @voices.endings(other.pitch) == (old @voices).endings(other.pitch)
+  }
+
   if place is some(key) and @pitch_of(key) is some(pitch) {
     @voices.press(Hold { holder, key, pitch, velocity })
   } else {
@@ -182,6 +233,8 @@ fn Keyboard.take_changes(edit self) -> Changes {
   before = replace(edit @highlights, highlights_for(pitches, @voices))
   Changes { notes: @voices.take_events(), highlights: changed_highlights(before, @highlights) }
 }
+
+// The claims above are written in terms of these definitions.
 
 // Every note event that this keyboard has returned.
 pub spec fn Keyboard.reported(self) -> [NoteEvent] { @voices.sounds.sent }
@@ -196,4 +249,24 @@ pub spec fn Keyboard.is_at_rest(self) -> Bool {
 // Whether a finger or a computer key is down for this pitch.
 pub spec fn Keyboard.is_held(self, pitch: Int) -> Bool {
   any hold in @voices.holds { hold.pitch == pitch }
+}
+
+// The holds of every other finger and computer key.
+spec fn Keyboard.others(self, holder: Holder) -> [Hold] {
+  @voices.holds.filter(hold => hold.holder != holder)
+}
+
+// These events end none of the notes of these holds.
+spec fn spares(events: [NoteEvent], holds: [Hold]) -> Bool {
+  every hold in holds { ends(events, hold.pitch) == 0 }
+}
+
+// If the key has a pitch in this octave, the holder has that pitch, and it's sounding.
+spec fn Keyboard.plays(self, holder: Holder, key: Size) -> Bool {
+  found = @layout.keys.get(key) else return true
+  pitch = found.pitch + 12 * @octave
+  if 0 <= pitch <= 127 {
+    (any hold in @voices.holds { hold.holder == holder and hold.pitch == pitch })
+      and any note in @voices.sounds.notes { note.pitch == pitch }
+  }
 }

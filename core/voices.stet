@@ -2,6 +2,7 @@
 
 import ./pitch { BendRange, Cents, Pitch, Velocity }
 import ./sounds { Note, NoteEvent, NoteLimit, Sounds }
+import ./stream { ends }
 
 pub type Holder = finger(Int) | letter(Text)
 
@@ -78,22 +79,35 @@ pub fn Voices.need_of_sounding(self, pitch: Pitch) -> Need {
 
 // Puts a holder on a key. If it was on another, it leaves that one first, as in a slide.
 pub fn Voices.press(edit self, hold: Hold) {
-  if @sounds.find(hold.pitch) is some(at) and @is_struck_again(hold.pitch) {
-    @sounds.end(at, :restruck)
+  claim @sounds.has(hold.pitch)
+  claim @holds == (old @holds).filter(other => other.holder != hold.holder) + [hold]
+  claim @is_full_of_held_notes() or every other in old @holds {
+    other.holder == hold.holder or @endings(other.pitch) == (old self).endings(other.pitch)
   }
 
+  @end_to_strike_again(hold.pitch)
   if @latch == :chord and @holds.is_empty() { @latched.clear() }
 
   @holds.retain(other => other.holder != hold.holder)
   @holds.push(hold)
   @end_unneeded()
+  prove every other in old @holds {
+    other.holder == hold.holder or @endings(other.pitch) == (old self).endings(other.pitch)
+  }
+
+  spec before = self
   if not @sounds.has(hold.pitch) { @start(hold.pitch, hold.velocity) }
+  prove @is_full_of_held_notes() or @spared_held_notes(before)
   if @resumes { @resume() }
+  prove @is_full_of_held_notes() or @spared_held_notes(before)
   @update_bends()
 }
 
 // Takes a holder off its key as a player means to, which the latch answers.
 pub fn Voices.lift(edit self, holder: Holder) {
+  claim @holds == (old @holds).filter(hold => hold.holder != holder)
+  claim @spared_held_notes(old self)
+
   pitch = @holds.first_where(hold => hold.holder == holder)?.pitch else return
   is_last = not @holds.any(hold => hold.pitch == pitch and hold.holder != holder)
   match @latch {
@@ -108,6 +122,9 @@ pub fn Voices.lift(edit self, holder: Holder) {
 
 // Takes a holder off its key, if it's on one, and leaves the latch as it was.
 pub fn Voices.release(edit self, holder: Holder) {
+  claim @holds == (old @holds).filter(hold => hold.holder != holder)
+  claim @spared_held_notes(old self)
+
   @holds.retain(hold => hold.holder != holder)
   @end_unneeded()
   if @resumes { @resume() }
@@ -153,13 +170,19 @@ pub fn Voices.take_events(edit self) -> List<NoteEvent> { @sounds.take_events() 
 
 // A note that's under a finger is shared, and one that's toggled on is only touched to turn it off.
 // Any other that's still ringing is struck again.
-fn Voices.is_struck_again(self, pitch: Pitch) -> Bool {
-  not @is_held(pitch) and not (@latch == :toggle and @latched.has(pitch))
+fn Voices.end_to_strike_again(edit self, pitch: Pitch) {
+  claim @spared_held_notes(old self)
+
+  if @is_held(pitch) or (@latch == :toggle and @latched.has(pitch)) { return }
+  if @sounds.find(pitch) is some(at) { @sounds.end(at, :restruck) }
 }
 
 fn Voices.start(edit self, pitch: Pitch, velocity: Velocity) {
   proved require not @sounds.has(pitch)
   claim if (old self).has_no_stuck_note() and @is_held(pitch) { @has_no_stuck_note() }
+  claim @sounds.has(pitch)
+  claim if @is_held(pitch) and (old self).is_full_of_held_notes() { @is_full_of_held_notes() }
+  claim (old self).is_full_of_held_notes() or @spared_held_notes(old self)
 
   if @sounds.is_full() {
     at = @least_needed()
@@ -173,9 +196,13 @@ fn Voices.start(edit self, pitch: Pitch, velocity: Velocity) {
 // Starts the notes that yielded and are still held, newest first, while there are voices that no
 // finger is using.
 fn Voices.resume(edit self) {
+  claim @spared_held_notes(old self)
+  claim if (old self).is_full_of_held_notes() { @is_full_of_held_notes() }
   claim if (old self).has_no_stuck_note() { @has_no_stuck_note() }
 
   for at in reverse 0..@holds.size {
+    invariant @spared_held_notes(old self)
+    invariant if (old self).is_full_of_held_notes() { @is_full_of_held_notes() }
     invariant if (old self).has_no_stuck_note() { @has_no_stuck_note() }
 
     Hold { pitch, velocity, .. } = @holds[at]
@@ -188,9 +215,17 @@ fn Voices.resume(edit self) {
 // Returns the position of the note that gives way next.
 fn Voices.least_needed(self) -> Size {
   require not @sounds.notes.is_empty()
+  claim result < @sounds.notes.size
+  claim @is_held(@sounds.notes[result].pitch)
+    == every note in @sounds.notes { @is_held(note.pitch) }
 
   var least = 0
   for at in 1..@sounds.notes.size {
+    invariant least < at
+    invariant if @is_held(@sounds.notes[least].pitch) {
+      every i in 0..at { @is_held(@sounds.notes[i].pitch) }
+    }
+
     if @yields_before(at, least) { least = at }
   }
 
@@ -215,10 +250,12 @@ fn Voices.yields_before(self, newer_at: Size, older_at: Size) -> Bool {
 }
 
 fn Voices.end_unneeded(edit self) {
+  claim @spared_held_notes(old self)
   claim every note in @sounds.notes { @need(note.pitch) is not none }
 
   var at = 0
   while at < @sounds.notes.size {
+    invariant @spared_held_notes(old self)
     invariant at <= @sounds.notes.size
       and every i in 0..at { @need(@sounds.notes[i].pitch) is not none }
 
@@ -230,9 +267,11 @@ fn Voices.end_unneeded(edit self) {
 // and a note that no finger holds is back in tune.
 fn Voices.update_bends(edit self) {
   claim same_pitches(@sounds.notes, old @sounds.notes)
+  claim every pitch: Pitch { @endings(pitch) == (old self).endings(pitch) }
 
   for at in 0..@sounds.notes.size {
     invariant same_pitches(@sounds.notes, old @sounds.notes)
+    invariant every each: Pitch { @endings(each) == (old self).endings(each) }
 
     pitch = @sounds.notes[at].pitch
     total = @holds.sum(hold => if hold.pitch == pitch { hold.bend } else { 0 })
@@ -249,6 +288,24 @@ pub spec fn Voices.has_no_stuck_note(self) -> Bool {
       or @latched.has(note.pitch)
       or @is_sustain_down
       or (@caught is some(pitches) and pitches.has(note.pitch))
+  }
+}
+
+// No voice is free, or kept only by a pedal or the latch.
+pub spec fn Voices.is_full_of_held_notes(self) -> Bool {
+  @sounds.notes.size == @sounds.limit and every note in @sounds.notes {
+    any hold in @holds { hold.pitch == note.pitch }
+  }
+}
+
+// How often the events that are waiting to be taken end a pitch.
+pub spec fn Voices.endings(self, pitch: Int) -> Int { ends(@sounds.unsent, pitch) }
+
+// No note that's held now has ended since an earlier state.
+spec fn Voices.spared_held_notes(self, before: Voices) -> Bool {
+  every hold in @holds {
+    @endings(hold.pitch) == before.endings(hold.pitch)
+      and (if before.sounds.has(hold.pitch) { @sounds.has(hold.pitch) })
   }
 }
 
