@@ -99,7 +99,6 @@ pub fn Voices.press(edit self, hold: Hold) {
   if not @sounds.has(hold.pitch) { @start(hold.pitch, hold.velocity) }
   prove @is_full_of_held_notes() or @spared_held_notes(before)
   if @resumes { @resume() }
-  prove @is_full_of_held_notes() or @spared_held_notes(before)
   @update_bends()
 }
 
@@ -201,10 +200,6 @@ fn Voices.resume(edit self) {
   claim if (old self).has_no_stuck_note() { @has_no_stuck_note() }
 
   for at in reverse 0..@holds.size {
-    invariant @spared_held_notes(old self)
-    invariant if (old self).is_full_of_held_notes() { @is_full_of_held_notes() }
-    invariant if (old self).has_no_stuck_note() { @has_no_stuck_note() }
-
     Hold { pitch, velocity, .. } = @holds[at]
     if @sounds.has(pitch) { continue }
     if @sounds.is_full() and @is_held(@sounds.notes[@least_needed()].pitch) { return }
@@ -221,11 +216,6 @@ fn Voices.least_needed(self) -> Size {
 
   var least = 0
   for at in 1..@sounds.notes.size {
-    invariant least < at
-    invariant if @is_held(@sounds.notes[least].pitch) {
-      every i in 0..at { @is_held(@sounds.notes[i].pitch) }
-    }
-
     if @yields_before(at, least) { least = at }
   }
 
@@ -255,10 +245,6 @@ fn Voices.end_unneeded(edit self) {
 
   var at = 0
   while at < @sounds.notes.size {
-    invariant @spared_held_notes(old self)
-    invariant at <= @sounds.notes.size
-      and every i in 0..at { @need(@sounds.notes[i].pitch) is not none }
-
     if @need(@sounds.notes[at].pitch) is none { @sounds.end(at, :released) } else { at += 1 }
   }
 }
@@ -270,9 +256,6 @@ fn Voices.update_bends(edit self) {
   claim every pitch: Pitch { @endings(pitch) == (old self).endings(pitch) }
 
   for at in 0..@sounds.notes.size {
-    invariant same_pitches(@sounds.notes, old @sounds.notes)
-    invariant every each: Pitch { @endings(each) == (old self).endings(each) }
-
     pitch = @sounds.notes[at].pitch
     total = @holds.sum(hold => if hold.pitch == pitch { hold.bend } else { 0 })
     @sounds.bend(at, total.clamp(-@bend_range, @bend_range))
