@@ -1,0 +1,22 @@
+import system { FakeLog, FakeStdout }
+
+test "the demo plays its performance, and ends every note" {
+  var stdout = FakeStdout.new()
+  code = with Console = edit stdout, Log = FakeLog.new() { main() }
+  expect code == 0
+
+  printed = stdout.out.utf8_lossy()
+  expect printed.lines().filter_map(line => line.strip_prefix("  -> ")) == [
+    "start C4 at velocity 100",
+    "bend C4 by 15 cents",
+    "end C4 (released)",
+    "start D4 at velocity 100",
+    "start F4 at velocity 100",
+    "start A4 at velocity 100",
+    "end F4 (yielded)",
+    "start C5 at velocity 100",
+    "end D4 (released)",
+    "end A4 (released)",
+    "end C5 (released)",
+  ]
+}
