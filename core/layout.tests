@@ -71,3 +71,16 @@ test "pads leave no gaps, and each has its own top left corner" {
     expect (grid.key_at(Point { x: left, y: bottom }) is none) == (bottom == 1.0)
   }
 }
+
+test "a pad's size is a fraction of the keyboard's" {
+  bounds = Layout.grid(2, 4, 48).keys[5].bounds
+  expect bounds.width() == 0.25 and bounds.height() == 0.5
+}
+
+test "a layout's errors say what's wrong" {
+  expect "{LayoutError.reversed_range(61, 60)}" == "the lowest pitch, 61, is above the highest, 60"
+  expect "{LayoutError.pitch_out_of_range(-1)}"
+    == "a pad would have the pitch -1, which isn't from 0 to 127"
+  expect "{LayoutError.no_such_key("KeyA", 9)}"
+    == "KeyA would play key 9, which the layout doesn't have"
+}

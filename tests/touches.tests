@@ -1,4 +1,4 @@
-import touchkeys { Keyboard, Layout }
+import touchkeys { Keyboard, Layout, Options, Pitch }
 import ./helpers { front, on_c, on_d, on_high_c, piano }
 
 test "a finger starts the note under it, and ends it by lifting" {
@@ -53,4 +53,21 @@ test "a key that's shifted beyond the range of pitches is silent" {
   expect keyboard.pitch_of(7) == 127 and keyboard.pitch_of(8) is none
   expect keyboard.touch_down(1, on_high_c).notes == []
   expect keyboard.touch_up(1).notes == []
+}
+
+test "every pitch can sound at once, on the largest piano and the largest grid" {
+  layout = if each(false, true) {
+    Layout.grid(128, 128, 0, row_step: 0)
+  } else {
+    Layout.piano(0, 127)
+  }
+
+  var keyboard = Keyboard.new(layout, Options { max_notes: 128 })
+  for pitch in 0..128 {
+    expect keyboard.touch_down(pitch, layout.keys[pitch].center()).notes
+      == [:start(Pitch(pitch), 100)]
+  }
+
+  changes = keyboard.release_all()
+  expect changes.notes.size == 128 and changes.highlights.size == layout.keys.size
 }
