@@ -2,7 +2,7 @@
 // can change either, so the two can't drift apart.
 
 import ./pitch { Cents, Pitch, Velocity }
-import ./stream { ends, is_playable, starts, voices_in_use }
+import ./stream { ends, is_playable, starts, stays_playable, voices_in_use }
 
 // Only one note sounds at each pitch, so the pitch says which note an event is about.
 pub type NoteEvent =
@@ -60,6 +60,8 @@ pub fn Sounds.is_full(self) -> Bool { @notes.size >= @limit }
 pub fn Sounds.start(edit self, pitch: Pitch, velocity: Velocity) {
   proved require not @has(pitch) and not @is_full()
 
+  // A program that adds this package proves it again, and these steps keep that quick.
+  proof stays_playable(@sent, @unsent, :start(pitch, velocity), @limit)
   @notes.push(Note { pitch, velocity })
   @unsent.push(:start(pitch, velocity))
 }
@@ -69,6 +71,9 @@ pub fn Sounds.bend(edit self, at: Size, cents: Cents) {
   require at < @notes.size
 
   if @notes[at].bend == cents { return }
+
+  // As in `start`, this keeps the proof quick.
+  proof stays_playable(@sent, @unsent, :bend(@notes[at].pitch, cents), @limit)
   @notes[at].bend = cents
   @unsent.push(:bend(@notes[at].pitch, cents))
 }
@@ -77,6 +82,8 @@ pub fn Sounds.bend(edit self, at: Size, cents: Cents) {
 pub fn Sounds.end(edit self, at: Size, why: Ending) {
   require at < @notes.size
 
+  // As in `start`, this keeps the proof quick.
+  proof stays_playable(@sent, @unsent, :end(@notes[at].pitch, why), @limit)
   note = @notes.remove(at)
   @unsent.push(:end(note.pitch, why))
 }

@@ -18,12 +18,21 @@ pub spec fn voices_in_use(events: [NoteEvent]) -> Int {
 
 // A note starts only if its pitch is silent and a voice is free, and it bends or ends only while
 // it's sounding. So no note ends twice.
-pub spec fn is_playable(events: [NoteEvent], limit: Int) -> Bool {
-  last = events.last() else return true
-  before = events[..events.size - 1]
-  is_playable(before, limit) and match last {
+pub spec fn may_follow(before: [NoteEvent], event: NoteEvent, limit: Int) -> Bool {
+  match event {
     :start(pitch, _) =>
       starts(before, pitch) == ends(before, pitch) and voices_in_use(before) < limit
     :bend(pitch, _) | :end(pitch, _) => starts(before, pitch) == ends(before, pitch) + 1
   }
+}
+
+pub spec fn is_playable(events: [NoteEvent], limit: Int) -> Bool {
+  last = events.last() else return true
+  before = events[..events.size - 1]
+  is_playable(before, limit) and may_follow(before, last, limit)
+}
+
+pub proof fn stays_playable(sent: [NoteEvent], unsent: [NoteEvent], event: NoteEvent, limit: Int) {
+  require is_playable(sent + unsent, limit) and may_follow(sent + unsent, event, limit)
+  claim is_playable(sent + (unsent + [event]), limit)
 }

@@ -245,6 +245,8 @@ fn Voices.end_unneeded(edit self) {
 
   var at = 0
   while at < @sounds.notes.size {
+    decreases @sounds.notes.size - at
+
     if @need(@sounds.notes[at].pitch) is none { @sounds.end(at, :released) } else { at += 1 }
   }
 }
