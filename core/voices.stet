@@ -240,6 +240,7 @@ fn Voices.yields_before(self, newer_at: Size, older_at: Size) -> Bool {
 }
 
 fn Voices.end_unneeded(edit self) {
+  claim terminates
   claim @spared_held_notes(old self)
   claim every note in @sounds.notes { @need(note.pitch) is not none }
 
