@@ -86,3 +86,12 @@ test "a wobble gives vibrato, and a slide ends in tune" {
   expect keyboard.touch_move(1, front(1.3)).notes == [:end(60, :released), :start(62, 100)]
   expect keyboard.touch_move(1, on_d).notes == []
 }
+
+test "a finger that slides onto the keys has no vibrato, even back on the key that it left" {
+  var keyboard = piano(with_vibrato)
+  lands_on_a_key = each(false, true)
+  _ = keyboard.touch_down(1, if lands_on_a_key { on_c } else { front(-0.5) })
+  if lands_on_a_key { _ = keyboard.touch_move(1, front(-0.5)) }
+  expect keyboard.touch_move(1, on_c).notes == [:start(60, 100)]
+  expect keyboard.touch_move(1, front(0.8)).notes == []
+}

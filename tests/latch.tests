@@ -86,3 +86,12 @@ test "one tap turns on a note that yielded, whether it was latched or held then"
   (point, pitch) = each((on_c, 60), (on_d, 62))
   expect tap(edit keyboard, point) == [:end(64, :yielded), :start(pitch, 100)]
 }
+
+test "a note of a latched chord is reported as yielding, whether it's latched or still held" {
+  var keyboard = piano(Options { max_notes: 2 })
+  _ = keyboard.set_latch(:chord)
+  _ = keyboard.touch_down(1, on_c)
+  _ = tap(edit keyboard, on_d)
+  expect keyboard.touch_down(2, on_e).notes == [:end(62, :yielded), :start(64, 100)]
+  expect keyboard.touch_down(3, on_g).notes == [:end(60, :yielded), :start(67, 100)]
+}

@@ -28,6 +28,26 @@ test "the rows of the computer's keyboard play a grid's bottom rows" {
   expect Layout.grid(2, 2, 40).letters.keys() == ["KeyZ", "KeyX", "KeyA", "KeyS"]
 }
 
+test "every letter of a grid plays the pad in its own place" {
+  from_the_top = [
+    "Digit1 Digit2 Digit3 Digit4 Digit5 Digit6 Digit7 Digit8 Digit9 Digit0",
+    "KeyQ   KeyW   KeyE   KeyR   KeyT   KeyY   KeyU   KeyI   KeyO   KeyP",
+    "KeyA   KeyS   KeyD   KeyF   KeyG   KeyH   KeyJ   KeyK   KeyL   Semicolon",
+    "KeyZ   KeyX   KeyC   KeyV   KeyB   KeyN   KeyM   Comma  Period Slash",
+  ]
+
+  rows = each(1, 3, 4, 5)
+  columns = each(1, 9, 10, 11)
+  grid = Layout.grid(rows, columns, 0, row_step: 20)
+  expect grid.letters.size == min(rows, 4) * min(columns, 10)
+  for row, codes in from_the_top.reversed() {
+    for column, code in codes.words().list() {
+      has_pad = row < rows and column < columns
+      expect pitch_for(grid, code) == if has_pad { 20 * row + column } else { none }
+    }
+  }
+}
+
 test "a developer can choose the letters, but only for keys that exist" {
   var layout = Layout.piano(60, 72)
   layout.set_letters(Map.of_pairs([("top", Size(12))]))
