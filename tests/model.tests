@@ -2,7 +2,9 @@
 // knows only what the package has reported, as a synthesizer and a screen would.
 
 import random
-import touchkeys { Changes, Highlight, Keyboard, Latch, Layout, Options, Point, Velocity, Yielding }
+import touchkeys {
+  Changes, Ending, Highlight, Keyboard, Latch, Layout, Options, Point, Velocity, Yielding,
+}
 
 // The grid is small, and its pads are octaves apart, so fingers often meet on one pitch. A shift up
 // takes the last pad out of range.
@@ -94,6 +96,9 @@ data Model {
   caught: List<Int> = [],
   latch: Latch = :off,
   shift: Int = 0,
+  // The notes that the latest step started and ended.
+  started: List<Int> = [],
+  ended: List<(Int, Ending)> = [],
 }
 
 fn Model.pitch_at(self, place: Place) -> Int {
@@ -112,7 +117,14 @@ fn Model.importance(self, voice: Voice) -> Int {
   if @sustain or (@sostenuto and @caught.has(voice.pitch)) { 1 } else { 0 }
 }
 
-fn Model.drop_unkept(edit self) { @voices = @voices.filter(voice => @importance(voice) > 0) }
+fn Model.end(edit self, pitch: Int, why: Ending) {
+  @voices.retain(voice => voice.pitch != pitch)
+  @ended.push((pitch, why))
+}
+
+fn Model.drop_unkept(edit self) {
+  for voice in @voices.filter(each => @importance(each) == 0) { @end(voice.pitch, :released) }
+}
 
 fn Model.sound(edit self, voice: Voice) {
   if @voices.size == @setup.limit {
@@ -124,11 +136,11 @@ fn Model.sound(edit self, voice: Voice) {
       :quietest => @voices.sorted_by(each => each.velocity)
     }
 
-    loser = queue.sorted_by(each => @importance(each))[0].pitch
-    @voices.retain(each => each.pitch != loser)
+    @end(queue.sorted_by(each => @importance(each))[0].pitch, :yielded)
   }
 
   @voices.push(voice)
+  @started.push(voice.pitch)
 }
 
 fn Model.settle(edit self) {
@@ -156,7 +168,7 @@ fn Model.land(edit self, who: Int, place: Place, velocity: Int) {
 
   is_latched = @voices.any(voice => voice.pitch == pitch and voice.is_latched)
   if @sounds(pitch) and (is_shared or (is_latched and @latch == :toggle)) { return }
-  @voices.retain(voice => voice.pitch != pitch)
+  if @sounds(pitch) { @end(pitch, :restruck) }
   @sound(Voice { pitch, velocity, is_latched })
 }
 
@@ -172,6 +184,8 @@ fn Model.leave(edit self, who: Int, latches: Bool) {
 }
 
 fn Model.play(edit self, step: Step) {
+  @started = []
+  @ended = []
   match step {
     :down(finger, place, velocity) => {
       @leave(finger, latches: false)
@@ -202,7 +216,12 @@ fn Model.play(edit self, step: Step) {
       }
     }
     :octave(shift) => @shift = shift
-    :release_all => self = Model { setup: @setup, latch: @latch, shift: @shift }
+    :release_all => {
+      @presses = []
+      @sustain = false
+      @sostenuto = false
+      for edit voice in @voices { voice.is_latched = false }
+    }
   }
 
   @settle()
@@ -223,6 +242,18 @@ fn Model.look(self, pad: Pad) -> Highlight {
   [Highlight.off, :sustained, :latched, :held_elsewhere][@importance(voice)]
 }
 
+fn started(changes: Changes) -> List<Int> {
+  changes.notes.filter_map(event => if event is :start(pitch, _) { Int(pitch) } else { none })
+}
+
+fn ended(changes: Changes) -> List<(Int, Ending)> {
+  changes.notes.filter_map(event => if event is :end(pitch, why) {
+    (Int(pitch), why)
+  } else {
+    none
+  })
+}
+
 fn compare(setup: Setup, steps: [Step]) {
   options = Options {
     max_notes: setup.limit,
@@ -234,10 +265,22 @@ fn compare(setup: Setup, steps: [Step]) {
   var keyboard = Keyboard.new(Layout.grid(2, 3, 84, row_step: 12, column_step: 12), options)
   var model = Model { setup }, listener = Listener {}
   for step in steps {
-    listener.hear(play(edit keyboard, step), setup.limit)
+    changes = play(edit keyboard, step)
+    listener.hear(changes, setup.limit)
     model.play(step)
+    expect started(changes) == model.started
+    expect ended(changes).sorted_by(end => end.0) == model.ended.sorted_by(end => end.0)
     expect listener.notes == model.heard()
     for pad in 0..6 { expect listener.pads[pad] == model.look(pad) }
+
+    // A program that asks the keyboard learns the same as one that listens.
+    expect keyboard.notes()
+        .map(note => Heard { pitch: note.pitch, velocity: note.velocity, bend: note.bend })
+      == listener.notes
+    expect keyboard.highlights == listener.pads[..]
+    expect keyboard.is_sustain_down() == model.sustain
+    expect keyboard.is_sostenuto_down() == model.sostenuto
+    expect keyboard.latch() == model.latch and keyboard.octave == model.shift
   }
 
   // Lifting everything, one input at a time, has to leave silence.
