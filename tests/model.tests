@@ -2,49 +2,77 @@
 // knows only what the package has reported, as a synthesizer and a screen would.
 
 import random
-import touchkeys {
-  Changes, Ending, Highlight, Keyboard, Latch, Layout, Options, Point, Velocity, Yielding,
-}
+import touchkeys { Changes, Drag, Ending, Highlight, Keyboard, Latch, Options, Velocity, Yielding }
+import ./boards { Board, Shape, Spot, cells_per_key }
 
-// The grid is small, and its pads are octaves apart, so fingers often meet on one pitch. A shift up
-// takes the last pad out of range.
-const pad_pitches = [84, 96, 108, 96, 108, 120]
-const pad_codes = ["KeyZ", "KeyX", "KeyC", "KeyA", "KeyS", "KeyD"]
-const off_the_keys = 6
-
-type Pad = Int where 0 <= it < 6
-type Place = Int where 0 <= it <= off_the_keys
+type Letter = Int where 0 <= it < 6
 type Finger = Int where 0 <= it < 4
 type Shift = Int where -1 <= it <= 1
 type Limit = Int where 1 <= it <= 4
 
-data Setup { limit: Limit, yielding: Yielding, resumes: Bool, bends: Bool }
+// A slack ends halfway through a cell, so rounding can't decide which side of it a spot is on.
+table Leeway | cells: F64 {
+  exact      | 0.0
+  tight      | 0.5
+  usual      | 2.5
+  over_a_key | 12.5
+}
+
+// These numbers make bends that need rounding, but never from exactly half a cent.
+table Style   | drag: Drag {
+  plain       | :slide(0)
+  vibrato     | :slide(33)
+  bending     | :bend(104, 150)
+  upside_down | :bend(-68, 200)
+}
+
+data Setup {
+  shape: Shape,
+  limit: Limit,
+  yielding: Yielding,
+  resumes: Bool,
+  style: Style,
+  leeway: Leeway,
+}
+
+type Twentieths = Int where -2 <= it <= 21
+type Cells = Int where -15 <= it <= 15
+
+// Where a finger goes: to some part of the board, or a little way from where it last was.
+type Aim = anywhere(Twentieths, Twentieths) | nearby(Cells, Cells)
 
 type Step =
-  | down(Finger, Place, Velocity)
-  | move(Finger, Place)
+  | down(Finger, Aim, Velocity)
+  | move(Finger, Aim)
   | up(Finger)
   | cancel(Finger)
-  | key_down(Pad)
-  | key_up(Pad)
+  | key_down(Letter, Velocity)
+  | key_up(Letter)
   | sustain(Bool)
   | sostenuto(Bool)
   | latch(Latch)
   | octave(Shift)
   | release_all
 
-fn point_of(place: Place) -> Point {
-  Point { x: (F64(place % 3) + 0.5) / 3.0, y: [0.75, 0.25, -1.0][place / 3] }
+// Where each finger is, whether or not it's down.
+type Hand = [Spot; 4]
+
+fn reach(edit hand: Hand, step: Step, board: Board) {
+  (:down(finger, aim, _) | :move(finger, aim)) = step else return
+  hand[finger] = match aim {
+    :anywhere(x, y) => Spot { x: x * board.width() / 20, y: y * board.height() / 20 }
+    :nearby(x, y) => Spot { x: hand[finger].x + x, y: hand[finger].y + y }
+  }
 }
 
-fn play(edit keyboard: Keyboard, step: Step) -> Changes {
+fn play(edit keyboard: Keyboard, step: Step, hand: Hand, board: Board) -> Changes {
   match step {
-    :down(finger, place, velocity) => keyboard.touch_down(finger, point_of(place), velocity)
-    :move(finger, place) => keyboard.touch_move(finger, point_of(place))
+    :down(finger, _, velocity) => keyboard.touch_down(finger, board.point(hand[finger]), velocity)
+    :move(finger, _) => keyboard.touch_move(finger, board.point(hand[finger]))
     :up(finger) => keyboard.touch_up(finger)
     :cancel(finger) => keyboard.touch_cancel(finger)
-    :key_down(pad) => keyboard.key_down(pad_codes[pad])
-    :key_up(pad) => keyboard.key_up(pad_codes[pad])
+    :key_down(letter, velocity) => keyboard.key_down(board.letters[letter].0, velocity)
+    :key_up(letter) => keyboard.key_up(board.letters[letter].0)
     :sustain(is_down) => keyboard.set_sustain(is_down)
     :sostenuto(is_down) => keyboard.set_sostenuto(is_down)
     :latch(latch) => keyboard.set_latch(latch)
@@ -54,7 +82,7 @@ fn play(edit keyboard: Keyboard, step: Step) -> Changes {
 }
 
 data Heard { pitch: Int, velocity: Int, bend: Int = 0 }
-data Listener { notes: List<Heard> = [], pads: [Highlight; 6] = [Highlight.off; 6] }
+data Listener { notes: List<Heard> = [], keys: List<Highlight> }
 
 fn Listener.hear(edit self, changes: Changes, limit: Int) {
   for event in changes.notes {
@@ -77,18 +105,28 @@ fn Listener.hear(edit self, changes: Changes, limit: Int) {
   }
 
   for change in changes.highlights {
-    expect @pads[change.key] != change.highlight
-    @pads[change.key] = change.highlight
+    expect @keys[change.key] != change.highlight
+    @keys[change.key] = change.highlight
   }
 }
 
-// A finger, or a computer key, whose number is 10 more than its pad's. Its pitch is -1 if it has
+// A finger, or a computer key, whose number is 10 more than its letter's. Its pitch is -1 if it has
 // none.
-data Press { who: Int, place: Place, pitch: Int, velocity: Int, bend: Int = 0 }
+data Press {
+  who: Int,
+  key: Int?,
+  pitch: Int,
+  velocity: Int,
+  // The column where its note is in tune, if moving can bend it.
+  in_tune_at: Int?,
+  bend: Int = 0,
+}
+
 data Voice { pitch: Int, velocity: Int, is_latched: Bool = false }
 
 data Model {
   setup: Setup,
+  board: Board,
   presses: List<Press> = [],
   voices: List<Voice> = [],
   sustain: Bool = false,
@@ -101,9 +139,8 @@ data Model {
   ended: List<(Int, Ending)> = [],
 }
 
-fn Model.pitch_at(self, place: Place) -> Int {
-  if place == off_the_keys { return -1 }
-  pitch = pad_pitches[place] + 12 * @shift
+fn Model.pitch_at(self, key: Int?) -> Int {
+  pitch = @board.pitches[key else return -1] + 12 * @shift
   if pitch <= 127 { pitch } else { -1 }
 }
 
@@ -154,15 +191,18 @@ fn Model.settle(edit self) {
   }
 }
 
-fn Model.land(edit self, who: Int, place: Place, velocity: Int) {
-  pitch = @pitch_at(place)
+fn Model.land(edit self, who: Int, key: Int?, velocity: Int, in_tune_at: Int? = none) {
+  pitch = @pitch_at(key)
   is_shared = @fingers_on(pitch) > 0
   if pitch >= 0 and @latch == :chord and @presses.all(press => press.pitch < 0) {
     for edit voice in @voices { voice.is_latched = false }
   }
 
   @presses.retain(press => press.who != who)
-  if pitch >= 0 or who < 10 { @presses.push(Press { who, place, pitch, velocity }) }
+  if pitch >= 0 or who < 10 {
+    @presses.push(Press { who, key, pitch, velocity, in_tune_at })
+  }
+
   @drop_unkept()
   if pitch < 0 { return }
 
@@ -183,27 +223,52 @@ fn Model.leave(edit self, who: Int, latches: Bool) {
   }
 }
 
-fn Model.play(edit self, step: Step) {
+fn Model.move(edit self, who: Int, spot: Spot) {
+  at = @presses.find_where(press => press.who == who) else return
+  Press { key, velocity, in_tune_at, .. } = @presses[at]
+  bends = @setup.style.drag is :bend(_, _)
+  stays = key is some(own) and (bends or @board.is_near(own, spot, @setup.leeway.cells))
+  if not stays {
+    @land(who, @board.key_at(spot), velocity, if bends { spot.x } else { none })
+  } else if in_tune_at is some(x) {
+    @presses[at].bend = @bend_for(F64(spot.x - x))
+  }
+}
+
+fn Model.bend_for(self, cells: F64) -> Int {
+  cents = match @setup.style.drag {
+    :slide(vibrato) => cells / F64(cells_per_key / 2) * F64(vibrato)
+    :bend(cents_per_key, _) => {
+      counted = (2.0 * (cells.abs() - @setup.leeway.cells)).clamp(0.0, cells.abs())
+      counted.copysign(cells) / F64(cells_per_key) * F64(cents_per_key)
+    }
+  }
+
+  @within_range(cents.round().to_int() else panic("a spot is never far away"))
+}
+
+fn Model.within_range(self, cents: Int) -> Int {
+  match @setup.style.drag {
+    :slide(range) | :bend(_, range) => cents.clamp(-range, range)
+  }
+}
+
+fn Model.play(edit self, step: Step, hand: Hand) {
   @started = []
   @ended = []
   match step {
-    :down(finger, place, velocity) => {
+    :down(finger, _, velocity) => {
       @leave(finger, latches: false)
       @settle()
-      @land(finger, place, velocity)
+      @land(finger, @board.key_at(hand[finger]), velocity, hand[finger].x)
     }
-    :move(finger, place) => if @presses.find_where(press => press.who == finger) is some(at) {
-      from = @presses[at].place
-      if @setup.bends and from != off_the_keys {
-        @presses[at].bend = ((place % 3 - from % 3) * 100).clamp(-150, 150)
-      } else if place != from {
-        @land(finger, place, @presses[at].velocity)
-      }
-    }
+    :move(finger, _) => @move(finger, hand[finger])
     :up(finger) => @leave(finger, latches: true)
     :cancel(finger) => @leave(finger, latches: false)
-    :key_down(pad) => if @presses.all(press => press.who != 10 + pad) { @land(10 + pad, pad, 100) }
-    :key_up(pad) => @leave(10 + pad, latches: true)
+    :key_down(letter, velocity) => if @presses.all(press => press.who != 10 + letter) {
+      @land(10 + letter, @board.letters[letter].1, velocity)
+    }
+    :key_up(letter) => @leave(10 + letter, latches: true)
     :sustain(is_down) => @sustain = is_down
     :sostenuto(is_down) => {
       if not @sostenuto { @caught = @presses.map(press => press.pitch) }
@@ -230,15 +295,15 @@ fn Model.play(edit self, step: Step) {
 fn Model.heard(self) -> List<Heard> {
   @voices.map(voice => {
     bend = @presses.filter(press => press.pitch == voice.pitch).sum(press => press.bend)
-    Heard { pitch: voice.pitch, velocity: voice.velocity, bend: bend.clamp(-150, 150) }
+    Heard { pitch: voice.pitch, velocity: voice.velocity, bend: @within_range(bend) }
   })
 }
 
-fn Model.look(self, pad: Pad) -> Highlight {
-  here = @presses.filter(press => press.place == pad and press.pitch >= 0)
+fn Model.look(self, key: Int) -> Highlight {
+  here = @presses.filter(press => press.key == key and press.pitch >= 0)
   if here.any(press => @sounds(press.pitch)) { return :pressed }
   if not here.is_empty() { return :silenced }
-  voice = @voices.first_where(each => each.pitch == @pitch_at(pad)) else return :off
+  voice = @voices.first_where(each => each.pitch == @pitch_at(key)) else return :off
   [Highlight.off, :sustained, :latched, :held_elsewhere][@importance(voice)]
 }
 
@@ -259,25 +324,29 @@ fn compare(setup: Setup, steps: [Step]) {
     max_notes: setup.limit,
     yielding: setup.yielding,
     resumes: setup.resumes,
-    drag: if setup.bends { :bend(100, 150) } else { :slide(0) },
+    drag: setup.style.drag,
+    slack: setup.leeway.cells / F64(cells_per_key),
   }
 
-  var keyboard = Keyboard.new(Layout.grid(2, 3, 84, row_step: 12, column_step: 12), options)
-  var model = Model { setup }, listener = Listener {}
+  board = setup.shape.board()
+  silence = Listener { keys: board.pitches.map(_ => Highlight.off) }
+  var keyboard = Keyboard.new(setup.shape.layout(), options)
+  var model = Model { setup, board }, listener = copy silence, hand = [Spot { x: 15, y: 10 }; 4]
   for step in steps {
-    changes = play(edit keyboard, step)
+    reach(edit hand, step, board)
+    changes = play(edit keyboard, step, hand, board)
     listener.hear(changes, setup.limit)
-    model.play(step)
+    model.play(step, hand)
     expect started(changes) == model.started
     expect ended(changes).sorted_by(end => end.0) == model.ended.sorted_by(end => end.0)
     expect listener.notes == model.heard()
-    for pad in 0..6 { expect listener.pads[pad] == model.look(pad) }
+    for key, highlight in listener.keys { expect highlight == model.look(key) }
 
     // A program that asks the keyboard learns the same as one that listens.
     expect keyboard.notes()
         .map(note => Heard { pitch: note.pitch, velocity: note.velocity, bend: note.bend })
       == listener.notes
-    expect keyboard.highlights == listener.pads[..]
+    expect keyboard.highlights == listener.keys
     expect keyboard.is_sustain_down() == model.sustain
     expect keyboard.is_sostenuto_down() == model.sostenuto
     expect keyboard.latch() == model.latch and keyboard.octave == model.shift
@@ -285,31 +354,43 @@ fn compare(setup: Setup, steps: [Step]) {
 
   // Lifting everything, one input at a time, has to leave silence.
   endings: List<Step> = List.filled_by(4, finger => Step.up(finger))
-    + List.filled_by(6, pad => Step.key_up(pad))
+    + List.filled_by(6, letter => Step.key_up(letter))
     + [Step.sustain(false), Step.sostenuto(false), Step.latch(:off)]
-  for step in endings { listener.hear(play(edit keyboard, step), setup.limit) }
-  expect listener == Listener {}
+  for step in endings {
+    listener.hear(play(edit keyboard, step, hand, board), setup.limit)
+  }
+
+  expect listener == silence
 }
 
 test "a short session sounds and looks as the model says" (setup: Setup, steps: List<Step>) {
   compare(setup, steps)
 }
 
+fn random_aim(edit rng: random.Rng) -> Aim {
+  match rng.below(4) {
+    0 | 1 => :anywhere(rng.below(24) - 2, rng.below(24) - 2)
+    2 => :nearby(rng.below(7) - 3, rng.below(7) - 3)
+    else => :nearby(rng.below(31) - 15, rng.below(31) - 15)
+  }
+}
+
 // Generated lists are short, and release everything too often to fill the voices.
 fn random_step(edit rng: random.Rng) -> Step {
   finger = Finger(rng.below(4))
-  place = Place(rng.below(7))
-  match rng.below(100) {
-    0..=19 => :down(finger, place, Velocity(98 + rng.below(4)))
-    20..=37 => :move(finger, place)
-    38..=57 => :up(finger)
-    58..=60 => :cancel(finger)
-    61..=66 => :key_down(place % 6)
-    67..=82 => :key_up(place % 6)
-    83..=86 => :sustain(finger < 2)
-    87..=90 => :sostenuto(finger < 2)
-    91..=93 => :latch(Latch.all[place % 3])
-    94..=98 => :octave(place % 3 - 1)
+  letter = Letter(rng.below(6))
+  velocity = Velocity(98 + rng.below(4))
+  match rng.below(120) {
+    0..=19 => :down(finger, random_aim(edit rng), velocity)
+    20..=57 => :move(finger, random_aim(edit rng))
+    58..=77 => :up(finger)
+    78..=80 => :cancel(finger)
+    81..=86 => :key_down(letter, velocity)
+    87..=102 => :key_up(letter)
+    103..=106 => :sustain(finger < 2)
+    107..=110 => :sostenuto(finger < 2)
+    111..=113 => :latch(Latch.all[letter % 3])
+    114..=118 => :octave(letter % 3 - 1)
     else => :release_all
   }
 }
