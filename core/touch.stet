@@ -47,13 +47,15 @@ pub fn Touch.move_to(edit self, point: Point, layout: Layout, drag: Drag, slack:
 
 // Returns the finger's bend at a point, or none if being there doesn't set one.
 pub fn Touch.bend_at(self, point: Point, layout: Layout, drag: Drag, slack: Slack) -> Cents? {
+  claim if point.x.is_nan() or point.y.is_nan() { result is none }
+
   moved = layout.in_key_widths(point.x - (try @anchor_x))
   cents = match drag {
     :slide(vibrato) => 2.0 * moved * F64(vibrato)
     :bend(cents_per_key, _) => without_wobble(moved, slack) * F64(cents_per_key)
   }
 
-  if cents.is_nan() { return none }
+  if cents.is_nan() or point.y.is_nan() { return none }
   range = drag.bend_range()
   cents.round().to_int_clamped(-range, range)
 }

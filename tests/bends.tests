@@ -95,3 +95,10 @@ test "a finger that slides onto the keys has no vibrato, even back on the key th
   expect keyboard.touch_move(1, on_c).notes == [:start(60, 100)]
   expect keyboard.touch_move(1, front(0.8)).notes == []
 }
+
+test "a point whose height isn't a number leaves a bend as it was" {
+  var keyboard = piano(bending)
+  _ = keyboard.touch_down(1, on_c)
+  _ = keyboard.touch_move(1, on_d)
+  expect keyboard.touch_move(1, Point { ..on_g, y: 0.0 / 0.0 }).notes == []
+}
