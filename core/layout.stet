@@ -1,5 +1,7 @@
 // Where the keys are, and which one is under a point.
 
+part proofs/layout
+
 import ./geometry { Point, Rect, fraction }
 import ./letters { grid_letters, piano_letters }
 import ./pitch { Pitch }
@@ -29,6 +31,7 @@ pub type Layout {
   // What counts as the same distance up or down.
   key_depth: F64,
 }
+  claim is_touched_as_drawn(@keys)
 
 // How far a finger may stray and still only be wobbling, in widths of a white key or a pad.
 pub type Slack = F64 where it >= 0.0
@@ -60,6 +63,9 @@ pub fn Layout.set_letters(edit self, take letters: Map<Text, Size>) fails Layout
 
 // Returns the position of the key that's under a point, if there is one.
 pub fn Layout.key_at(self, point: Point) -> Size? {
+  claim every key in 0..@keys.size { (result == key) == is_drawn_at(@keys, key, point) }
+  claim if result is some(key) { key < @keys.size }
+
   @keys.find_where(key => key.areas.any(area => area.has(point)))
 }
 
@@ -96,37 +102,64 @@ fn piano_key(pitch: Pitch) -> PianoKey {
 
 // A piano with a key for each pitch from lowest to highest, in that order.
 pub fn Layout.piano(lowest: Pitch, highest: Pitch) -> Layout fails LayoutError {
-  if lowest > highest { fail :reversed_range(lowest, highest) }
-
-  origin = piano_key(lowest).left
-  width = piano_key(highest).right - origin
-  var keys = List<Key>()
-  for pitch in lowest..=highest {
-    key = piano_key(pitch)
-    left = fraction(key.left - origin, width)
-    right = fraction(key.right - origin, width)
-    if key.is_black {
-      bounds = Rect { left, right, top: 0.0, bottom: black_length }
-      keys.push(Key { pitch, bounds, areas: [bounds] })
-      continue
-    }
-
-    // The neck is the narrow part that runs up between the black keys.
-    neck_left = if pitch > lowest { piano_key(pitch - 1).right } else { key.left }
-    neck_right = if pitch < highest { piano_key(pitch + 1).left } else { key.right }
-    neck = Rect {
-      left: fraction(neck_left - origin, width),
-      right: fraction(neck_right - origin, width),
-      top: 0.0,
-      bottom: black_length,
-    }
-
-    front = Rect { left, right, top: black_length, bottom: 1.0 }
-    keys.push(Key { pitch, bounds: Rect { ..front, top: 0.0 }, areas: [front, neck] })
+  claim fails == (lowest > highest)
+  claim if succeeds { result.keys.size == highest - lowest + 1 }
+  claim if succeeds {
+    every at, key in result.keys { key.pitch == lowest + at }
   }
 
+  if lowest > highest { fail :reversed_range(lowest, highest) }
+
+  var keys = List<Key>()
+  for pitch in lowest..highest + 1 {
+    invariant keys.size == pitch - lowest
+    invariant every at, key in keys { is_piano_key(key, lowest + at, lowest, highest) }
+
+    keys.push(key_of_piano(pitch, lowest, highest))
+  }
+
+  proof piano_is_touched_as_drawn(keys, lowest, highest)
+  width = piano_key(highest).right - piano_key(lowest).left
   letters = piano_letters(lowest, highest)
   Layout { keys, letters, key_width: fraction(white_width, width), key_depth: piano_key_depth }
+}
+
+fn key_of_piano(pitch: Pitch, lowest: Pitch, highest: Pitch) -> Key {
+  require lowest <= pitch <= highest
+  claim is_piano_key(result, pitch, lowest, highest)
+
+  key = piano_key(pitch)
+  left = across_piano(key.left, lowest, highest)
+  right = across_piano(key.right, lowest, highest)
+  if key.is_black {
+    bounds = Rect { left, right, top: 0.0, bottom: black_length }
+    return Key { pitch, bounds, areas: [bounds] }
+  }
+
+  // The neck is the narrow part that runs up between the black keys.
+  neck = Rect {
+    left: if pitch > lowest {
+      across_piano(piano_key(pitch - 1).right, lowest, highest)
+    } else {
+      left
+    },
+    right: if pitch < highest {
+      across_piano(piano_key(pitch + 1).left, lowest, highest)
+    } else {
+      right
+    },
+    top: 0.0,
+    bottom: black_length,
+  }
+
+  front = Rect { left, right, top: black_length, bottom: 1.0 }
+  Key { pitch, bounds: Rect { ..front, top: 0.0 }, areas: [front, neck] }
+}
+
+// Turns a place on the piano that has every pitch into a fraction of a shorter piano's width.
+fn across_piano(place: Int, lowest: Pitch, highest: Pitch) -> F64 {
+  origin = piano_key(lowest).left
+  fraction(place - origin, piano_key(highest).right - origin)
 }
 
 // With more rows or columns than there are pitches, a grid could only repeat one note along them.
@@ -146,7 +179,19 @@ pub fn Layout.grid(
 ) -> Layout fails LayoutError {
   var keys = List<Key>()
   for row in 0..rows {
+    invariant are_separate_pads(keys)
+    invariant every key in keys { key.bounds.top >= fraction(rows - row, rows) }
+
     for column in 0..columns {
+      invariant are_separate_pads(keys)
+      invariant every key in keys {
+        key.bounds.top >= fraction(rows - row, rows)
+          or (key.bounds.top >= fraction(rows - row - 1, rows)
+            and key.bounds.right <= fraction(column, columns))
+      }
+
+      proof fractions_keep_order(column, column + 1, columns)
+      proof fractions_keep_order(rows - row - 1, rows - row, rows)
       number = first + row * row_step + column * column_step
       pitch = Pitch.of(number) else fail :pitch_out_of_range(number)
       bounds = Rect {
@@ -160,6 +205,36 @@ pub fn Layout.grid(
     }
   }
 
+  proof grid_is_touched_as_drawn(keys)
   letters = grid_letters(rows, columns)
   Layout { keys, letters, key_width: fraction(1, columns), key_depth: fraction(1, rows) }
+}
+
+// The claims above are written in terms of these definitions.
+
+// Whether a person sees this key at a point, if the black keys are drawn last.
+pub spec fn is_drawn_at(keys: [Key], key: Int, point: Point) -> Bool {
+  0 <= key < keys.size
+    and keys[key].bounds.has(point)
+    and (keys[key].is_black()
+      or not any other in keys { other.is_black() and other.bounds.has(point) })
+}
+
+spec fn Key.is_touched_at(self, point: Point) -> Bool {
+  any area in @areas { area.has(point) }
+}
+
+// A key can be touched just where it's seen, and no point is on two keys.
+spec fn is_touched_as_drawn(keys: [Key]) -> Bool {
+  opaque
+
+  every point: Point { is_touched_as_drawn_at(keys, point) }
+}
+
+spec fn is_touched_as_drawn_at(keys: [Key], point: Point) -> Bool {
+  every key in 0..keys.size {
+    keys[key].is_touched_at(point) == is_drawn_at(keys, key, point) and every earlier in 0..key {
+      not (keys[earlier].is_touched_at(point) and keys[key].is_touched_at(point))
+    }
+  }
 }
