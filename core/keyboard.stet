@@ -5,7 +5,7 @@ import ./highlights { Highlight, KeyHighlight, changed_highlights, highlights_fo
 import ./layout { Layout, Slack }
 import ./pitch { Pitch, Velocity }
 import ./sounds { Note, NoteEvent, NoteLimit }
-import ./stream { ends, is_playable, starts }
+import ./stream { ends, has_only_bends, is_playable, starts }
 import ./touch { Drag, Touch }
 import ./voices { Hold, Holder, Latch, Voices, Yielding }
 
@@ -50,6 +50,10 @@ pub type Keyboard {
     if (old self).is_at_rest() { @is_at_rest() }
   }
 
+  claim every pub method except [touch_down, touch_move, touch_up, touch_cancel, release_all] {
+    identical(@touches, old @touches)
+  }
+
 pub fn Keyboard.new(take layout: Layout, options: Options = Options {}) -> Keyboard {
   claim result.reported().is_empty() and result.is_at_rest()
 
@@ -87,7 +91,8 @@ pub fn Keyboard.touch_down(
     @voices.is_full_of_held_notes() or spares(result.notes, @others(:finger(finger)))
   }
 
-  claim if @layout.key_at(point) is some(key) { @plays(:finger(finger), key) }
+  claim @is_down(finger) and @is_on_key_at(finger, point)
+  claim @left_other_fingers(old self, finger)
 
   // If this finger is down already, its lift was lost on the way here.
   @voices.release(:finger(finger))
@@ -102,6 +107,22 @@ pub fn Keyboard.touch_move(edit self, finger: Int, point: Point) -> Changes {
   claim @others(:finger(finger)) == (old self).others(:finger(finger))
   claim if (old self).is_at_rest() {
     @voices.is_full_of_held_notes() or spares(result.notes, @others(:finger(finger)))
+  }
+
+  claim @is_down(finger) == (old self).is_down(finger)
+  claim @left_other_fingers(old self, finger)
+  claim if not @is_down(finger) { identical(self, old self) and result == Changes {} }
+
+  // A wobble can only bend. Any other move plays the key that it reaches.
+  spec is_wobble = (old self).is_wobble(finger, point)
+  claim if is_wobble { @key_under(finger) == (old self).key_under(finger) }
+  claim if is_wobble { @voices.differs_only_in_bends(old @voices) }
+  claim if (old self).is_at_rest() and is_wobble {
+    result.highlights.is_empty() and has_only_bends(result.notes)
+  }
+
+  claim if (old self).is_at_rest() and @is_down(finger) and not is_wobble {
+    @is_on_key_at(finger, point)
   }
 
   edit touch = @touches.get(finger) else return Changes {}
@@ -119,6 +140,7 @@ pub fn Keyboard.touch_move(edit self, finger: Int, point: Point) -> Changes {
 }
 
 pub fn Keyboard.touch_up(edit self, finger: Int) -> Changes {
+  claim not @is_down(finger) and @left_other_fingers(old self, finger)
   claim @voices.holds == (old self).others(:finger(finger))
   claim if (old self).is_at_rest() { spares(result.notes, @voices.holds) }
 
@@ -129,6 +151,7 @@ pub fn Keyboard.touch_up(edit self, finger: Int) -> Changes {
 
 // The system took the touch away, say for a gesture of its own. It's a lift that latches nothing.
 pub fn Keyboard.touch_cancel(edit self, finger: Int) -> Changes {
+  claim not @is_down(finger) and @left_other_fingers(old self, finger)
   claim @voices.holds == (old self).others(:finger(finger))
   claim if (old self).is_at_rest() { spares(result.notes, @voices.holds) }
 
@@ -207,6 +230,7 @@ pub fn Keyboard.set_octave(edit self, octave: Octave) -> Changes {
 // The octave and the kind of latch stay as they are.
 pub fn Keyboard.release_all(edit self) -> Changes {
   claim every pitch: Pitch { starts(@reported(), pitch) == ends(@reported(), pitch) }
+  claim @touches.is_empty() and @voices.holds.is_empty()
 
   @touches.clear()
   @voices.release_all()
@@ -216,7 +240,7 @@ pub fn Keyboard.release_all(edit self) -> Changes {
 // Moves a holder onto a key, or just off its last one if there's nothing there to play.
 fn Keyboard.hold(edit self, holder: Holder, place: Size?, velocity: Velocity) {
   claim @others(holder) == (old self).others(holder)
-  claim if place is some(key) { @plays(holder, key) }
+  claim if place is some(key) { @plays(holder, key) } else { not @voices.has_holder(holder) }
   claim @voices.is_full_of_held_notes() or every other in @others(holder) {
     @voices.endings(other.pitch) == (old @voices).endings(other.pitch)
   }
@@ -244,6 +268,37 @@ pub spec fn Keyboard.is_at_rest(self) -> Bool {
   @voices.sounds.unsent.is_empty()
     and @voices.sounds.limit == @options.max_notes
     and @voices.has_no_stuck_note()
+    and every hold in @voices.holds {
+      if hold.holder is :finger(finger) { @key_under(finger) == hold.key }
+    }
+}
+
+pub spec fn Keyboard.is_down(self, finger: Int) -> Bool { @touches.has(finger) }
+
+// The key that a finger is playing. It's none if the finger is off the keys, or isn't down.
+spec fn Keyboard.key_under(self, finger: Int) -> Size? { (try @touches.get(finger)).key }
+
+spec fn Keyboard.left_other_fingers(self, before: Keyboard, finger: Int) -> Bool {
+  every other: Int {
+    other == finger or identical(@touches.get(other), before.touches.get(other))
+  }
+}
+
+// Whether a finger keeps its key by moving to a point. One that bends always does.
+spec fn Keyboard.is_wobble(self, finger: Int, point: Point) -> Bool {
+  @key_under(finger) is some(key)
+    and (@options.drag is :bend(_, _) or @layout.is_within_slack(key, point, @options.slack))
+}
+
+// The finger plays the key that's at a point, or nothing if there's none.
+spec fn Keyboard.is_on_key_at(self, finger: Int, point: Point) -> Bool {
+  place = @layout.key_at(point)
+  @key_under(finger) == place
+    and if place is some(key) {
+      @plays(:finger(finger), key)
+    } else {
+      not @voices.has_holder(:finger(finger))
+    }
 }
 
 // Whether a finger or a computer key is down for this pitch.
@@ -261,12 +316,16 @@ spec fn spares(events: [NoteEvent], holds: [Hold]) -> Bool {
   every hold in holds { ends(events, hold.pitch) == 0 }
 }
 
-// If the key has a pitch in this octave, the holder has that pitch, and it's sounding.
+// The holder holds nothing but this key's pitch in this octave. If that's in range, it does hold
+// it, and it's sounding.
 spec fn Keyboard.plays(self, holder: Holder, key: Size) -> Bool {
-  found = @layout.keys.get(key) else return true
+  found = @layout.keys.get(key) else return not @voices.has_holder(holder)
   pitch = found.pitch + 12 * @octave
-  if 0 <= pitch <= 127 {
-    (any hold in @voices.holds { hold.holder == holder and hold.pitch == pitch })
-      and any note in @voices.sounds.notes { note.pitch == pitch }
-  }
+  (every hold in @voices.holds {
+    if hold.holder == holder { hold.key == key and hold.pitch == pitch }
+  })
+    and if 0 <= pitch <= 127 {
+      (any hold in @voices.holds { hold.holder == holder and hold.pitch == pitch })
+        and any note in @voices.sounds.notes { note.pitch == pitch }
+    }
 }

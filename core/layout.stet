@@ -32,6 +32,7 @@ pub type Layout {
   key_depth: F64,
 }
   claim is_touched_as_drawn(@keys)
+  claim 0.0 < @key_width <= 10.0 and 0.0 < @key_depth <= 1.0
 
 // How far a finger may stray and still only be wobbling, in widths of a white key or a pad.
 pub type Slack = F64 where it >= 0.0
@@ -71,6 +72,8 @@ pub fn Layout.key_at(self, point: Point) -> Size? {
 
 // Whether a point is on the visible part of a key, or within the slack of it.
 internal fn Layout.is_near(self, key: Size, point: Point, slack: Slack) -> Bool {
+  claim result == @is_within_slack(key, point, slack)
+
   @keys[key].areas.any(area => area.grown(slack * @key_width, slack * @key_depth).has(point))
 }
 
@@ -218,6 +221,40 @@ pub spec fn is_drawn_at(keys: [Key], key: Int, point: Point) -> Bool {
     and keys[key].bounds.has(point)
     and (keys[key].is_black()
       or not any other in keys { other.is_black() and other.bounds.has(point) })
+}
+
+// Whether a point is within the slack of some part of a key that can be touched.
+pub spec fn Layout.is_within_slack(self, key: Size, point: Point, slack: Slack) -> Bool {
+  across = slack * @key_width
+  down = slack * @key_depth
+  key < @keys.size and any area in @keys[key].areas {
+    area.left - across <= point.x < area.right + across
+      and area.top - down <= point.y < area.bottom + down
+  }
+}
+
+// Wherever on a key a finger lands, it may stay there, or stray by less than the slack.
+pub proof fn straying_is_within_slack(
+  layout: Layout,
+  key: Size,
+  landing: Point,
+  point: Point,
+  slack: Slack,
+) {
+  require is_drawn_at(layout.keys, key, landing)
+
+  spec across = slack * layout.key_width
+  spec down = slack * layout.key_depth
+
+  claim layout.is_within_slack(key, landing, slack)
+  claim if landing.x - across < point.x < landing.x + across
+      and landing.y - down < point.y < landing.y + down {
+    layout.is_within_slack(key, point, slack)
+  }
+
+  prove is_touched_as_drawn_at(layout.keys, landing)
+  prove layout.keys[key].is_touched_at(landing)
+  prove across >= 0.0 and down >= 0.0
 }
 
 spec fn Key.is_touched_at(self, point: Point) -> Bool {

@@ -11,6 +11,10 @@ pub spec fn ends(events: [NoteEvent], pitch: Int) -> Int {
   events.count(event => event is :end(ended, _) and ended == pitch)
 }
 
+pub spec fn has_only_bends(events: [NoteEvent]) -> Bool {
+  every event in events { event is :bend(_, _) }
+}
+
 // How many notes have started and not ended.
 pub spec fn voices_in_use(events: [NoteEvent]) -> Int {
   events.count(event => event is :start(_, _)) - events.count(event => event is :end(_, _))

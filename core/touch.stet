@@ -1,7 +1,7 @@
 // Follows one finger, tells a wobble from a slide, and works out how far it bends its note.
 
 import ./geometry { Point }
-import ./layout { Layout, Slack }
+import ./layout { Layout, Slack, straying_is_within_slack }
 import ./pitch { BendRange, Cents, Velocity }
 
 // What a finger does by moving.
@@ -36,12 +36,18 @@ pub fn Touch.new(layout: Layout, point: Point, velocity: Velocity) -> Touch {
 
 // Returns true if the finger has changed keys, which includes coming onto them and going off them.
 pub fn Touch.move_to(edit self, point: Point, layout: Layout, drag: Drag, slack: Slack) -> Bool {
+  spec is_wobble =
+    old @key is some(key) and (drag is :bend(_, _) or layout.is_within_slack(key, point, slack))
+  claim @key == if is_wobble { old @key } else { layout.key_at(point) }
+  claim result == (not is_wobble and (old @key is not none or @key is not none))
+
   if @key is some(key) and (drag is :bend(_, _) or layout.is_near(key, point, slack)) {
     return false
   }
 
   @anchor_x = if drag is :bend(_, _) { point.x } else { none }
   next = layout.key_at(point)
+  proof if next is some(key) { straying_is_within_slack(layout, key, point, point, slack) }
   replace(edit @key, next) != next
 }
 

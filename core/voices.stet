@@ -2,7 +2,7 @@
 
 import ./pitch { BendRange, Cents, Pitch, Velocity }
 import ./sounds { Note, NoteEvent, NoteLimit, Sounds }
-import ./stream { ends }
+import ./stream { ends, has_only_bends }
 
 pub type Holder = finger(Int) | letter(Text)
 
@@ -132,6 +132,9 @@ pub fn Voices.release(edit self, holder: Holder) {
 
 // Sets how far a holder bends its note, if it's on a key.
 pub fn Voices.bend(edit self, holder: Holder, cents: Cents) {
+  claim @differs_only_in_bends(old self)
+  claim if has_only_bends(old @sounds.unsent) { has_only_bends(@sounds.unsent) }
+
   edit hold = @holds.first_where(each => each.holder == holder) else return
   hold.bend = cents
   @update_bends()
@@ -257,6 +260,7 @@ fn Voices.end_unneeded(edit self) {
 fn Voices.update_bends(edit self) {
   claim same_pitches(@sounds.notes, old @sounds.notes)
   claim every pitch: Pitch { @endings(pitch) == (old self).endings(pitch) }
+  claim if has_only_bends(old @sounds.unsent) { has_only_bends(@sounds.unsent) }
 
   for at in 0..@sounds.notes.size {
     pitch = @sounds.notes[at].pitch
@@ -293,6 +297,13 @@ spec fn Voices.spared_held_notes(self, before: Voices) -> Bool {
     @endings(hold.pitch) == before.endings(hold.pitch)
       and (if before.sounds.has(hold.pitch) { @sounds.has(hold.pitch) })
   }
+}
+
+// The same holders are on the same keys and pitches, and the same pitches sound.
+pub spec fn Voices.differs_only_in_bends(self, before: Voices) -> Bool {
+  same_pitches(@sounds.notes, before.sounds.notes)
+    and @holds.size == before.holds.size
+    and every at, hold in @holds { hold == Hold { ..before.holds[at], bend: hold.bend } }
 }
 
 spec fn same_pitches(a: [Note], b: [Note]) -> Bool {
