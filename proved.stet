@@ -1,5 +1,6 @@
 // Laws about whole sessions. This file is only here for its proofs, and users can't import it.
 
+import ./core/highlights { lists_changes }
 import ./core/stream { ends, is_playable, starts }
 import ./touchkeys {
   Changes, Keyboard, Latch, Layout, NoteEvent, Octave, Options, Pitch, Point, Velocity,
@@ -39,6 +40,9 @@ fn respond(edit keyboard: Keyboard, input: Input) -> Changes {
   claim keyboard.reported() == (old keyboard).reported() + result.notes
   claim if (old keyboard).is_at_rest() { keyboard.is_at_rest() }
 
+  // A screen that redraws only the keys that are reported stays up to date.
+  claim lists_changes(result.highlights, old keyboard.highlights, keyboard.highlights)
+
   match input {
     :touch_down(finger, point, velocity) => keyboard.touch_down(finger, point, velocity)
     :touch_move(finger, point) => keyboard.touch_move(finger, point)
@@ -61,4 +65,17 @@ pub proof fn no_note_is_stuck(keyboard: Keyboard, pitch: Pitch) {
   require keyboard.latch() == :off
 
   claim starts(keyboard.reported(), pitch) == ends(keyboard.reported(), pitch)
+}
+
+// A note that sounds lights each key that would play it, and a key is lit as sounding only for a
+// note that does.
+pub proof fn lights_are_true(keyboard: Keyboard, key: Size) {
+  require keyboard.is_at_rest() and key < keyboard.highlights.size
+
+  spec look = keyboard.highlights[key]
+  spec own_note_sounds = any note in keyboard.notes() { note.pitch == keyboard.pitch_of(key) }
+
+  claim if own_note_sounds { look != :off }
+  claim if look is :held_elsewhere | :latched | :sustained { own_note_sounds }
+  claim if keyboard.notes().is_empty() { look is :off | :silenced }
 }

@@ -1,7 +1,9 @@
 // The instrument itself. It turns each input into holds on keys, and reports what changed.
 
 import ./geometry { Point }
-import ./highlights { Highlight, KeyHighlight, changed_highlights, highlights_for }
+import ./highlights {
+  Highlight, KeyHighlight, changed_highlights, highlights_for, key_look, lists_changes,
+}
 import ./layout { Layout, Slack }
 import ./pitch { Pitch, Velocity }
 import ./sounds { Note, NoteEvent, NoteLimit }
@@ -75,6 +77,8 @@ pub fn Keyboard.latch(self) -> Latch { @voices.latch }
 // Returns what a key plays in the current octave. It's none if there's no such key, or if the shift
 // has taken it beyond the range of pitches, where it's silent.
 pub fn Keyboard.pitch_of(self, key: Size) -> Pitch? {
+  claim result == @pitch_now(key)
+
   Pitch.of((try @layout.keys.get(key)).pitch + 12 * @octave)
 }
 
@@ -253,6 +257,9 @@ fn Keyboard.hold(edit self, holder: Holder, place: Size?, velocity: Velocity) {
 }
 
 fn Keyboard.take_changes(edit self) -> Changes {
+  claim @shows_what_sounds()
+  claim lists_changes(result.highlights, old @highlights, @highlights)
+
   pitches = List.filled_by(@layout.keys.size, key => @pitch_of(key))
   before = replace(edit @highlights, highlights_for(pitches, @voices))
   Changes { notes: @voices.take_events(), highlights: changed_highlights(before, @highlights) }
@@ -268,9 +275,21 @@ pub spec fn Keyboard.is_at_rest(self) -> Bool {
   @voices.sounds.unsent.is_empty()
     and @voices.sounds.limit == @options.max_notes
     and @voices.has_no_stuck_note()
+    and @shows_what_sounds()
     and every hold in @voices.holds {
       if hold.holder is :finger(finger) { @key_under(finger) == hold.key }
     }
+}
+
+spec fn Keyboard.shows_what_sounds(self) -> Bool {
+  @highlights.size == @layout.keys.size
+    and every key, highlight in @highlights { highlight == key_look(@voices, key, @pitch_now(key)) }
+}
+
+spec fn Keyboard.pitch_now(self, key: Int) -> Pitch? {
+  if not (0 <= key < @layout.keys.size) { return none }
+  pitch = @layout.keys[key].pitch + 12 * @octave
+  if 0 <= pitch <= 127 { Pitch(pitch) } else { none }
 }
 
 pub spec fn Keyboard.is_down(self, finger: Int) -> Bool { @touches.has(finger) }

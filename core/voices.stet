@@ -271,6 +271,12 @@ fn Voices.update_bends(edit self) {
 
 // The claims above are written in terms of these definitions.
 
+pub spec fn Voices.is_sounding(self, pitch: Int) -> Bool {
+  any note in @sounds.notes { note.pitch == pitch }
+}
+
+pub spec fn Voices.is_latched(self, pitch: Pitch) -> Bool { @latched.has(pitch) }
+
 // Something that the player can undo keeps each note.
 pub spec fn Voices.has_no_stuck_note(self) -> Bool {
   (if @latch == :off { @latched.is_empty() }) and every note in @sounds.notes {
