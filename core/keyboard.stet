@@ -6,8 +6,8 @@ import ./highlights {
 }
 import ./layout { Layout, Slack }
 import ./pitch { Pitch, Velocity }
-import ./sounds { Note, NoteEvent, NoteLimit }
-import ./stream { ends, has_only_bends, is_playable, starts }
+import ./sounds { Ending, Note, NoteEvent, NoteLimit }
+import ./stream { ends, ends_for, has_only_bends, is_playable, starts }
 import ./touch { Drag, Touch }
 import ./voices { Hold, Holder, Latch, Voices, Yielding }
 
@@ -56,6 +56,18 @@ pub type Keyboard {
     identical(@touches, old @touches)
   }
 
+  // Each control stays where the player put it.
+  claim every pub method except [set_sustain, release_all] {
+    @is_sustain_down() == (old self).is_sustain_down()
+  }
+  claim every pub method except [set_sostenuto, release_all] {
+    @is_sostenuto_down() == (old self).is_sostenuto_down()
+      and every pitch: Pitch { @voices.is_caught(pitch) == (old @voices).is_caught(pitch) }
+  }
+
+  claim every pub method except [set_latch] { @latch() == (old self).latch() }
+  claim every pub method except [set_octave] { @octave == old @octave }
+
 pub fn Keyboard.new(take layout: Layout, options: Options = Options {}) -> Keyboard {
   claim result.reported().is_empty() and result.is_at_rest()
 
@@ -95,14 +107,21 @@ pub fn Keyboard.touch_down(
     @voices.is_full_of_held_notes() or spares(result.notes, @others(:finger(finger)))
   }
 
+  claim if (old self).is_at_rest() { @has_reasons(result.notes, @others(:finger(finger))) }
   claim @is_down(finger) and @is_on_key_at(finger, point)
   claim @left_other_fingers(old self, finger)
 
   // If this finger is down already, its lift was lost on the way here.
   @voices.release(:finger(finger))
+  spec released = @voices
   touch = Touch.new(@layout, point, velocity)
   @touches[finger] = touch
   @hold(:finger(finger), touch.key, velocity)
+  prove @others(:finger(finger)) == released.holds
+  proof if (old self).is_at_rest() {
+    reasons_last(old @voices, released, @voices, @others(:finger(finger)))
+  }
+
   @take_changes()
 }
 
@@ -113,6 +132,7 @@ pub fn Keyboard.touch_move(edit self, finger: Int, point: Point) -> Changes {
     @voices.is_full_of_held_notes() or spares(result.notes, @others(:finger(finger)))
   }
 
+  claim if (old self).is_at_rest() { @has_reasons(result.notes, @others(:finger(finger))) }
   claim @is_down(finger) == (old self).is_down(finger)
   claim @left_other_fingers(old self, finger)
   claim if not @is_down(finger) { identical(self, old self) and result == Changes {} }
@@ -147,6 +167,7 @@ pub fn Keyboard.touch_up(edit self, finger: Int) -> Changes {
   claim not @is_down(finger) and @left_other_fingers(old self, finger)
   claim @voices.holds == (old self).others(:finger(finger))
   claim if (old self).is_at_rest() { spares(result.notes, @voices.holds) }
+  claim if (old self).is_at_rest() { @has_reasons(result.notes, @voices.holds) }
 
   _ = @touches.swap_remove(finger)
   @voices.lift(:finger(finger))
@@ -158,6 +179,7 @@ pub fn Keyboard.touch_cancel(edit self, finger: Int) -> Changes {
   claim not @is_down(finger) and @left_other_fingers(old self, finger)
   claim @voices.holds == (old self).others(:finger(finger))
   claim if (old self).is_at_rest() { spares(result.notes, @voices.holds) }
+  claim if (old self).is_at_rest() { @has_reasons(result.notes, @voices.holds) }
 
   _ = @touches.swap_remove(finger)
   @voices.release(:finger(finger))
@@ -172,6 +194,7 @@ pub fn Keyboard.key_down(edit self, code: Str, velocity: Velocity = default_velo
     @voices.is_full_of_held_notes() or spares(result.notes, @others(:letter(code)))
   }
 
+  claim if (old self).is_at_rest() { @has_reasons(result.notes, @others(:letter(code))) }
   claim if not (old @voices).has_holder(:letter(code)) and @layout.letters.get(code) is some(key) {
     @plays(:letter(code), key)
   }
@@ -185,6 +208,7 @@ pub fn Keyboard.key_down(edit self, code: Str, velocity: Velocity = default_velo
 pub fn Keyboard.key_up(edit self, code: Str) -> Changes {
   claim @voices.holds == (old self).others(:letter(code))
   claim if (old self).is_at_rest() { spares(result.notes, @voices.holds) }
+  claim if (old self).is_at_rest() { @has_reasons(result.notes, @voices.holds) }
 
   @voices.lift(:letter(code))
   @take_changes()
@@ -195,6 +219,7 @@ pub fn Keyboard.set_sustain(edit self, is_down: Bool) -> Changes {
   claim @is_sustain_down() == is_down
   claim @voices.holds == old @voices.holds
   claim if (old self).is_at_rest() { spares(result.notes, @voices.holds) }
+  claim if (old self).is_at_rest() { @has_reasons(result.notes, @voices.holds) }
 
   @voices.set_sustain(is_down)
   @take_changes()
@@ -203,8 +228,19 @@ pub fn Keyboard.set_sustain(edit self, is_down: Bool) -> Changes {
 // The sostenuto pedal sustains just the pitches that were held as it went down.
 pub fn Keyboard.set_sostenuto(edit self, is_down: Bool) -> Changes {
   claim @is_sostenuto_down() == is_down
+  claim every pitch: Pitch {
+    @voices.is_caught(pitch)
+      == (is_down
+        and if (old self).is_sostenuto_down() {
+          (old @voices).is_caught(pitch)
+        } else {
+          @is_held(pitch)
+        })
+  }
+
   claim @voices.holds == old @voices.holds
   claim if (old self).is_at_rest() { spares(result.notes, @voices.holds) }
+  claim if (old self).is_at_rest() { @has_reasons(result.notes, @voices.holds) }
 
   @voices.set_sostenuto(is_down)
   @take_changes()
@@ -215,6 +251,7 @@ pub fn Keyboard.set_latch(edit self, latch: Latch) -> Changes {
   claim @latch() == latch
   claim @voices.holds == old @voices.holds
   claim if (old self).is_at_rest() { spares(result.notes, @voices.holds) }
+  claim if (old self).is_at_rest() { @has_reasons(result.notes, @voices.holds) }
 
   @voices.set_latch(latch)
   @take_changes()
@@ -222,8 +259,10 @@ pub fn Keyboard.set_latch(edit self, latch: Latch) -> Changes {
 
 // Shifts the notes that are played from now on. Those that are sounding keep their pitches.
 pub fn Keyboard.set_octave(edit self, octave: Octave) -> Changes {
+  claim @octave == octave
   claim @voices.holds == old @voices.holds
   claim if (old self).is_at_rest() { spares(result.notes, @voices.holds) }
+  claim if (old self).is_at_rest() { @has_reasons(result.notes, @voices.holds) }
 
   @octave = octave
   @take_changes()
@@ -249,6 +288,17 @@ fn Keyboard.hold(edit self, holder: Holder, place: Size?, velocity: Velocity) {
     @voices.endings(other.pitch) == (old @voices).endings(other.pitch)
   }
 
+  claim @voices.ended_with_reason(old @voices)
+  claim every pitch: Pitch {
+    if @voices.is_kept(pitch) { (old @voices).is_kept(pitch) }
+  }
+
+  claim if (old @voices).has_no_stuck_note()
+      and not (old @voices).holds.is_empty()
+      and not (old @voices).has_holder(holder) {
+    if (old @voices).sounds.is_full() { @voices.sounds.is_full() }
+  }
+
   if place is some(key) and @pitch_of(key) is some(pitch) {
     @voices.press(Hold { holder, key, pitch, velocity })
   } else {
@@ -257,6 +307,7 @@ fn Keyboard.hold(edit self, holder: Holder, place: Size?, velocity: Velocity) {
 }
 
 fn Keyboard.take_changes(edit self) -> Changes {
+  claim result.notes == old @voices.sounds.unsent
   claim @shows_what_sounds()
   claim lists_changes(result.highlights, old @highlights, @highlights)
 
@@ -335,6 +386,16 @@ spec fn spares(events: [NoteEvent], holds: [Hold]) -> Bool {
   every hold in holds { ends(events, hold.pitch) == 0 }
 }
 
+// These events release no note that a pedal, the latch or one of these holds keeps. A note yields
+// only if that leaves every voice in use, and one that's restruck sounds again.
+spec fn Keyboard.has_reasons(self, events: [NoteEvent], holds: [Hold]) -> Bool {
+  every pitch: Pitch {
+    every why: Ending {
+      ends_for(events, pitch, why) == 0 or @voices.bears_out(pitch, why, holds)
+    }
+  }
+}
+
 // The holder holds nothing but this key's pitch in this octave. If that's in range, it does hold
 // it, and it's sounding.
 spec fn Keyboard.plays(self, holder: Holder, key: Size) -> Bool {
@@ -347,4 +408,30 @@ spec fn Keyboard.plays(self, holder: Holder, key: Size) -> Bool {
       (any hold in @voices.holds { hold.holder == holder and hold.pitch == pitch })
         and any note in @voices.sounds.notes { note.pitch == pitch }
     }
+}
+
+// The reasons for what a finger's lost lift ended still stand once that finger has landed.
+proof fn reasons_last(first: Voices, released: Voices, landed: Voices, holds: [Hold]) {
+  require first.sounds.unsent.is_empty(),
+    released.ended_with_reason(first),
+    landed.ended_with_reason(released)
+  require holds == released.holds,
+    every hold in holds {
+      any each in landed.holds { each.pitch == hold.pitch }
+    }
+
+  require every pitch: Pitch { released.ended(pitch, :restruck) == 0 }
+  require every pitch: Pitch {
+    if landed.is_kept(pitch) { released.is_kept(pitch) }
+  }
+
+  require every pitch: Pitch {
+    released.ended(pitch, :yielded) == 0 or landed.sounds.notes.size == landed.sounds.limit
+  }
+
+  claim every pitch: Pitch {
+    every why: Ending {
+      ends_for(landed.sounds.unsent, pitch, why) == 0 or landed.bears_out(pitch, why, holds)
+    }
+  }
 }

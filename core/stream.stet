@@ -1,7 +1,7 @@
 // What a synthesizer needs of the events that it's sent. The claims in the other modules are
 // written in these terms, which look only at the events.
 
-import ./sounds { NoteEvent }
+import ./sounds { Ending, NoteEvent }
 
 pub spec fn starts(events: [NoteEvent], pitch: Int) -> Int {
   events.count(event => event is :start(started, _) and started == pitch)
@@ -9,6 +9,10 @@ pub spec fn starts(events: [NoteEvent], pitch: Int) -> Int {
 
 pub spec fn ends(events: [NoteEvent], pitch: Int) -> Int {
   events.count(event => event is :end(ended, _) and ended == pitch)
+}
+
+pub spec fn ends_for(events: [NoteEvent], pitch: Int, why: Ending) -> Int {
+  events.count(event => event is :end(ended, reason) and ended == pitch and reason == why)
 }
 
 pub spec fn has_only_bends(events: [NoteEvent]) -> Bool {

@@ -1,8 +1,8 @@
 // Decides which notes sound, from what's holding them. It knows nothing of where the keys are.
 
 import ./pitch { BendRange, Cents, Pitch, Velocity }
-import ./sounds { Note, NoteEvent, NoteLimit, Sounds }
-import ./stream { ends, has_only_bends }
+import ./sounds { Ending, Note, NoteEvent, NoteLimit, Sounds }
+import ./stream { ends, ends_for, has_only_bends }
 
 pub type Holder = finger(Int) | letter(Text)
 
@@ -85,6 +85,17 @@ pub fn Voices.press(edit self, hold: Hold) {
     other.holder == hold.holder or @endings(other.pitch) == (old self).endings(other.pitch)
   }
 
+  claim every pitch: Pitch {
+    if @is_latched(pitch) { (old self).is_latched(pitch) }
+  }
+
+  claim @ended_with_reason(old self)
+  claim if (old self).has_no_stuck_note()
+      and not (old @holds).is_empty()
+      and not (old self).has_holder(hold.holder) {
+    if (old @sounds).is_full() { @sounds.is_full() }
+  }
+
   @end_to_strike_again(hold.pitch)
   if @latch == :chord and @holds.is_empty() { @latched.clear() }
 
@@ -106,6 +117,7 @@ pub fn Voices.press(edit self, hold: Hold) {
 pub fn Voices.lift(edit self, holder: Holder) {
   claim @holds == (old @holds).filter(hold => hold.holder != holder)
   claim @spared_held_notes(old self)
+  claim @ended_with_reason(old self)
 
   pitch = @holds.first_where(hold => hold.holder == holder)?.pitch else return
   is_last = not @holds.any(hold => hold.pitch == pitch and hold.holder != holder)
@@ -123,6 +135,18 @@ pub fn Voices.lift(edit self, holder: Holder) {
 pub fn Voices.release(edit self, holder: Holder) {
   claim @holds == (old @holds).filter(hold => hold.holder != holder)
   claim @spared_held_notes(old self)
+  claim @ended_with_reason(old self)
+  claim every pitch: Pitch {
+    @ended(pitch, :restruck) == (old self).ended(pitch, :restruck)
+  }
+
+  claim if @holds.is_empty() {
+    every pitch: Pitch { @ended(pitch, :yielded) == (old self).ended(pitch, :yielded) }
+  }
+
+  claim if (old self).has_no_stuck_note() and not (old self).has_holder(holder) {
+    @sounds.notes.size >= (old @sounds).notes.size
+  }
 
   @holds.retain(hold => hold.holder != holder)
   @end_unneeded()
@@ -174,6 +198,13 @@ pub fn Voices.take_events(edit self) -> List<NoteEvent> { @sounds.take_events() 
 // Any other that's still ringing is struck again.
 fn Voices.end_to_strike_again(edit self, pitch: Pitch) {
   claim @spared_held_notes(old self)
+  claim @ended_only_for(:restruck, old self)
+  claim @sounds.notes.size == (old @sounds).notes.size
+    or (@sounds.notes.size == (old @sounds).notes.size - 1 and not @sounds.has(pitch))
+  claim if (old self).has_no_stuck_note() { @has_no_stuck_note() }
+  claim every other: Pitch {
+    other == pitch or @ended(other, :restruck) == (old self).ended(other, :restruck)
+  }
 
   if @is_held(pitch) or (@latch == :toggle and @latched.has(pitch)) { return }
   if @sounds.find(pitch) is some(at) { @sounds.end(at, :restruck) }
@@ -185,6 +216,8 @@ fn Voices.start(edit self, pitch: Pitch, velocity: Velocity) {
   claim @sounds.has(pitch)
   claim if @is_held(pitch) and (old self).is_full_of_held_notes() { @is_full_of_held_notes() }
   claim (old self).is_full_of_held_notes() or @spared_held_notes(old self)
+  claim @only_made_room(old self)
+  claim @sounds.notes.size == min((old @sounds).notes.size + 1, @sounds.limit)
 
   if @sounds.is_full() {
     at = @least_needed()
@@ -201,8 +234,12 @@ fn Voices.resume(edit self) {
   claim @spared_held_notes(old self)
   claim if (old self).is_full_of_held_notes() { @is_full_of_held_notes() }
   claim if (old self).has_no_stuck_note() { @has_no_stuck_note() }
+  claim @only_made_room(old self)
+  claim if @holds.is_empty() { identical(self, old self) }
 
   for at in reverse 0..@holds.size {
+    invariant @only_made_room(old self)
+
     Hold { pitch, velocity, .. } = @holds[at]
     if @sounds.has(pitch) { continue }
     if @sounds.is_full() and @is_held(@sounds.notes[@least_needed()].pitch) { return }
@@ -246,6 +283,12 @@ fn Voices.end_unneeded(edit self) {
   claim terminates
   claim @spared_held_notes(old self)
   claim every note in @sounds.notes { @need(note.pitch) is not none }
+  claim @ended_only_for(:released, old self)
+  claim every pitch: Pitch {
+    @need(pitch) is none or @ended(pitch, :released) == (old self).ended(pitch, :released)
+  }
+
+  claim if (old self).has_no_stuck_note() { identical(self, old self) }
 
   var at = 0
   while at < @sounds.notes.size {
@@ -261,6 +304,9 @@ fn Voices.update_bends(edit self) {
   claim same_pitches(@sounds.notes, old @sounds.notes)
   claim every pitch: Pitch { @endings(pitch) == (old self).endings(pitch) }
   claim if has_only_bends(old @sounds.unsent) { has_only_bends(@sounds.unsent) }
+  claim every pitch: Pitch {
+    every why: Ending { @ended(pitch, why) == (old self).ended(pitch, why) }
+  }
 
   for at in 0..@sounds.notes.size {
     pitch = @sounds.notes[at].pitch
@@ -276,6 +322,16 @@ pub spec fn Voices.is_sounding(self, pitch: Int) -> Bool {
 }
 
 pub spec fn Voices.is_latched(self, pitch: Pitch) -> Bool { @latched.has(pitch) }
+
+// Whether the sostenuto pedal is down, and this pitch was held as it went down.
+pub spec fn Voices.is_caught(self, pitch: Pitch) -> Bool {
+  @caught is some(pitches) and pitches.has(pitch)
+}
+
+// Whether a pedal or the latch keeps a note of this pitch.
+pub spec fn Voices.is_kept(self, pitch: Pitch) -> Bool {
+  @is_sustain_down or @is_caught(pitch) or @is_latched(pitch)
+}
 
 // Something that the player can undo keeps each note.
 pub spec fn Voices.has_no_stuck_note(self) -> Bool {
@@ -296,6 +352,45 @@ pub spec fn Voices.is_full_of_held_notes(self) -> Bool {
 
 // How often the events that are waiting to be taken end a pitch.
 pub spec fn Voices.endings(self, pitch: Int) -> Int { ends(@sounds.unsent, pitch) }
+
+pub spec fn Voices.ended(self, pitch: Int, why: Ending) -> Int {
+  ends_for(@sounds.unsent, pitch, why)
+}
+
+// Whether this state bears out the reason that was given for ending a note.
+pub spec fn Voices.bears_out(self, pitch: Pitch, why: Ending, holds: [Hold]) -> Bool {
+  match why {
+    :released => not @is_kept(pitch) and every hold in holds { hold.pitch != pitch }
+    :yielded => @sounds.notes.size == @sounds.limit
+    :restruck => @is_held(pitch) and @is_sounding(pitch)
+  }
+}
+
+pub spec fn Voices.ended_with_reason(self, before: Voices) -> Bool {
+  every pitch: Pitch {
+    every why: Ending {
+      @ended(pitch, why) == before.ended(pitch, why) or @bears_out(pitch, why, @holds)
+    }
+  }
+}
+
+spec fn Voices.ended_only_for(self, reason: Ending, before: Voices) -> Bool {
+  every pitch: Pitch {
+    every why: Ending {
+      why == reason or @ended(pitch, why) == before.ended(pitch, why)
+    }
+  }
+}
+
+// Since an earlier state, notes have ended only to give their voices to others.
+spec fn Voices.only_made_room(self, before: Voices) -> Bool {
+  @ended_only_for(:yielded, before)
+    and @sounds.notes.size >= before.sounds.notes.size
+    and every pitch: Pitch {
+      (@sounds.is_full() or @ended(pitch, :yielded) == before.ended(pitch, :yielded))
+        and if @is_latched(pitch) { before.is_latched(pitch) }
+    }
+}
 
 // No note that's held now has ended since an earlier state.
 spec fn Voices.spared_held_notes(self, before: Voices) -> Bool {
