@@ -108,6 +108,10 @@ pub fn Keyboard.touch_down(
   }
 
   claim if (old self).is_at_rest() { @has_reasons(result.notes, @others(:finger(finger))) }
+  claim if (old self).is_at_rest() {
+    @kept_latch(old self, result.notes, @begins_chord(@others(:finger(finger))))
+  }
+
   claim @is_down(finger) and @is_on_key_at(finger, point)
   claim @left_other_fingers(old self, finger)
 
@@ -133,6 +137,10 @@ pub fn Keyboard.touch_move(edit self, finger: Int, point: Point) -> Changes {
   }
 
   claim if (old self).is_at_rest() { @has_reasons(result.notes, @others(:finger(finger))) }
+  claim if (old self).is_at_rest() {
+    @kept_latch(old self, result.notes, @begins_chord(old @voices.holds))
+  }
+
   claim @is_down(finger) == (old self).is_down(finger)
   claim @left_other_fingers(old self, finger)
   claim if not @is_down(finger) { identical(self, old self) and result == Changes {} }
@@ -168,6 +176,7 @@ pub fn Keyboard.touch_up(edit self, finger: Int) -> Changes {
   claim @voices.holds == (old self).others(:finger(finger))
   claim if (old self).is_at_rest() { spares(result.notes, @voices.holds) }
   claim if (old self).is_at_rest() { @has_reasons(result.notes, @voices.holds) }
+  claim if (old self).is_at_rest() { @answered_lift(old self, result.notes, :finger(finger)) }
 
   _ = @touches.swap_remove(finger)
   @voices.lift(:finger(finger))
@@ -180,6 +189,7 @@ pub fn Keyboard.touch_cancel(edit self, finger: Int) -> Changes {
   claim @voices.holds == (old self).others(:finger(finger))
   claim if (old self).is_at_rest() { spares(result.notes, @voices.holds) }
   claim if (old self).is_at_rest() { @has_reasons(result.notes, @voices.holds) }
+  claim if (old self).is_at_rest() { @kept_latch(old self, result.notes, is_cleared: false) }
 
   _ = @touches.swap_remove(finger)
   @voices.release(:finger(finger))
@@ -195,6 +205,10 @@ pub fn Keyboard.key_down(edit self, code: Str, velocity: Velocity = default_velo
   }
 
   claim if (old self).is_at_rest() { @has_reasons(result.notes, @others(:letter(code))) }
+  claim if (old self).is_at_rest() {
+    @kept_latch(old self, result.notes, @begins_chord(old @voices.holds))
+  }
+
   claim if not (old @voices).has_holder(:letter(code)) and @layout.letters.get(code) is some(key) {
     @plays(:letter(code), key)
   }
@@ -209,6 +223,7 @@ pub fn Keyboard.key_up(edit self, code: Str) -> Changes {
   claim @voices.holds == (old self).others(:letter(code))
   claim if (old self).is_at_rest() { spares(result.notes, @voices.holds) }
   claim if (old self).is_at_rest() { @has_reasons(result.notes, @voices.holds) }
+  claim if (old self).is_at_rest() { @answered_lift(old self, result.notes, :letter(code)) }
 
   @voices.lift(:letter(code))
   @take_changes()
@@ -220,6 +235,7 @@ pub fn Keyboard.set_sustain(edit self, is_down: Bool) -> Changes {
   claim @voices.holds == old @voices.holds
   claim if (old self).is_at_rest() { spares(result.notes, @voices.holds) }
   claim if (old self).is_at_rest() { @has_reasons(result.notes, @voices.holds) }
+  claim @kept_latch(old self, [], is_cleared: false)
 
   @voices.set_sustain(is_down)
   @take_changes()
@@ -241,6 +257,7 @@ pub fn Keyboard.set_sostenuto(edit self, is_down: Bool) -> Changes {
   claim @voices.holds == old @voices.holds
   claim if (old self).is_at_rest() { spares(result.notes, @voices.holds) }
   claim if (old self).is_at_rest() { @has_reasons(result.notes, @voices.holds) }
+  claim @kept_latch(old self, [], is_cleared: false)
 
   @voices.set_sostenuto(is_down)
   @take_changes()
@@ -252,6 +269,7 @@ pub fn Keyboard.set_latch(edit self, latch: Latch) -> Changes {
   claim @voices.holds == old @voices.holds
   claim if (old self).is_at_rest() { spares(result.notes, @voices.holds) }
   claim if (old self).is_at_rest() { @has_reasons(result.notes, @voices.holds) }
+  claim @kept_latch(old self, [], is_cleared: latch == :off)
 
   @voices.set_latch(latch)
   @take_changes()
@@ -263,6 +281,7 @@ pub fn Keyboard.set_octave(edit self, octave: Octave) -> Changes {
   claim @voices.holds == old @voices.holds
   claim if (old self).is_at_rest() { spares(result.notes, @voices.holds) }
   claim if (old self).is_at_rest() { @has_reasons(result.notes, @voices.holds) }
+  claim @kept_latch(old self, [], is_cleared: false)
 
   @octave = octave
   @take_changes()
@@ -289,14 +308,14 @@ fn Keyboard.hold(edit self, holder: Holder, place: Size?, velocity: Velocity) {
   }
 
   claim @voices.ended_with_reason(old @voices)
-  claim every pitch: Pitch {
-    if @voices.is_kept(pitch) { (old @voices).is_kept(pitch) }
-  }
+  claim @kept_latch(old self, @voices.sounds.unsent, @begins_chord(old @voices.holds))
+  claim @voices.yields_grew(old @voices)
 
   claim if (old @voices).has_no_stuck_note()
       and not (old @voices).holds.is_empty()
       and not (old @voices).has_holder(holder) {
-    if (old @voices).sounds.is_full() { @voices.sounds.is_full() }
+    (if (old @voices).sounds.is_full() { @voices.sounds.is_full() })
+      and if (old @voices).has_no_pedal_note() { @voices.has_no_pedal_note() }
   }
 
   if place is some(key) and @pitch_of(key) is some(pitch) {
@@ -326,6 +345,7 @@ pub spec fn Keyboard.is_at_rest(self) -> Bool {
   @voices.sounds.unsent.is_empty()
     and @voices.sounds.limit == @options.max_notes
     and @voices.has_no_stuck_note()
+    and @voices.has_one_pitch_each()
     and @shows_what_sounds()
     and every hold in @voices.holds {
       if hold.holder is :finger(finger) { @key_under(finger) == hold.key }
@@ -393,6 +413,29 @@ spec fn Keyboard.has_reasons(self, events: [NoteEvent], holds: [Hold]) -> Bool {
     every why: Ending {
       ends_for(events, pitch, why) == 0 or @voices.bears_out(pitch, why, holds)
     }
+  }
+}
+
+// Whether there's a hold under the :chord latch, where there were none just before.
+spec fn Keyboard.begins_chord(self, holds_before: [Hold]) -> Bool {
+  @latch() == :chord and holds_before.is_empty() and not @voices.holds.is_empty()
+}
+
+// The latch keeps the notes that it kept, or none if it's cleared.
+spec fn Keyboard.kept_latch(self, before: Keyboard, events: [NoteEvent], is_cleared: Bool) -> Bool {
+  every pitch: Pitch {
+    @voices.latches(pitch, before.voices.is_latched(pitch) and not is_cleared, events)
+  }
+}
+
+spec fn Keyboard.answered_lift(
+  self,
+  before: Keyboard,
+  events: [NoteEvent],
+  holder: Holder,
+) -> Bool {
+  every pitch: Pitch {
+    @voices.latches(pitch, before.voices.is_latched_by_lift(holder, pitch), events)
   }
 }
 

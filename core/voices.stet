@@ -48,6 +48,10 @@ pub type Voices {
     if (old self).has_no_stuck_note() { @has_no_stuck_note() }
   }
 
+  claim every pub method {
+    if (old self).has_one_pitch_each() { @has_one_pitch_each() }
+  }
+
 pub fn Voices.new(
   limit: NoteLimit,
   yielding: Yielding,
@@ -85,15 +89,20 @@ pub fn Voices.press(edit self, hold: Hold) {
     other.holder == hold.holder or @endings(other.pitch) == (old self).endings(other.pitch)
   }
 
+  spec begins_chord = (old @latch) == :chord and (old @holds).is_empty()
   claim every pitch: Pitch {
-    if @is_latched(pitch) { (old self).is_latched(pitch) }
+    @latches(pitch, (old self).is_latched(pitch) and not begins_chord, @sounds.unsent)
   }
 
+  claim @yields_grew(old self)
+
   claim @ended_with_reason(old self)
-  claim if (old self).has_no_stuck_note()
-      and not (old @holds).is_empty()
-      and not (old self).has_holder(hold.holder) {
-    if (old @sounds).is_full() { @sounds.is_full() }
+
+  // One more finger neither frees a voice nor leaves a note to the pedals.
+  spec is_one_more = not (old @holds).is_empty() and not (old self).has_holder(hold.holder)
+  claim if is_one_more and (old self).has_no_stuck_note() {
+    (if (old @sounds).is_full() { @sounds.is_full() })
+      and if (old self).has_no_pedal_note() { @has_no_pedal_note() }
   }
 
   @end_to_strike_again(hold.pitch)
@@ -101,16 +110,34 @@ pub fn Voices.press(edit self, hold: Hold) {
 
   @holds.retain(other => other.holder != hold.holder)
   @holds.push(hold)
+  prove if is_one_more { @holds == old @holds + [hold] }
+  prove if is_one_more and (old self).has_no_pedal_note() { @has_no_pedal_note() }
   @end_unneeded()
   prove every other in old @holds {
     other.holder == hold.holder or @endings(other.pitch) == (old self).endings(other.pitch)
   }
 
   spec before = self
+  prove @is_held(hold.pitch)
+  prove every pitch: Pitch {
+    @ended(pitch, :yielded) == (old self).ended(pitch, :yielded)
+      and (pitch == hold.pitch or @ended(pitch, :restruck) == (old self).ended(pitch, :restruck))
+      and (@ended(pitch, :released) == (old self).ended(pitch, :released)
+        or @bears_out(pitch, :released, @holds))
+  }
+
+  prove if is_one_more and (old self).has_no_pedal_note() { @has_no_pedal_note() }
   if not @sounds.has(hold.pitch) { @start(hold.pitch, hold.velocity) }
   prove @is_full_of_held_notes() or @spared_held_notes(before)
+  prove @sounds.has(hold.pitch) and @only_made_room(before)
   if @resumes { @resume() }
+  prove @sounds.has(hold.pitch) and @only_made_room(before)
   @update_bends()
+  prove @sounds.has(hold.pitch) and @only_made_room(before)
+  prove every pitch: Pitch {
+    @ended(pitch, :yielded) == (old self).ended(pitch, :yielded)
+      or @sounds.notes.size == @sounds.limit
+  }
 }
 
 // Takes a holder off its key as a player means to, which the latch answers.
@@ -118,6 +145,11 @@ pub fn Voices.lift(edit self, holder: Holder) {
   claim @holds == (old @holds).filter(hold => hold.holder != holder)
   claim @spared_held_notes(old self)
   claim @ended_with_reason(old self)
+  claim if (old self).has_one_pitch_each() {
+    every pitch: Pitch {
+      @latches(pitch, (old self).is_latched_by_lift(holder, pitch), @sounds.unsent)
+    }
+  }
 
   pitch = @holds.first_where(hold => hold.holder == holder)?.pitch else return
   is_last = not @holds.any(hold => hold.pitch == pitch and hold.holder != holder)
@@ -136,6 +168,15 @@ pub fn Voices.release(edit self, holder: Holder) {
   claim @holds == (old @holds).filter(hold => hold.holder != holder)
   claim @spared_held_notes(old self)
   claim @ended_with_reason(old self)
+  claim every pitch: Pitch {
+    @latches(pitch, (old self).is_latched(pitch), @sounds.unsent)
+  }
+
+  claim @yields_grew(old self)
+  claim if (old self).has_no_pedal_note() and not (old self).has_holder(holder) {
+    @has_no_pedal_note()
+  }
+
   claim every pitch: Pitch {
     @ended(pitch, :restruck) == (old self).ended(pitch, :restruck)
   }
@@ -199,6 +240,7 @@ pub fn Voices.take_events(edit self) -> List<NoteEvent> { @sounds.take_events() 
 fn Voices.end_to_strike_again(edit self, pitch: Pitch) {
   claim @spared_held_notes(old self)
   claim @ended_only_for(:restruck, old self)
+  claim if (old self).has_no_pedal_note() { @has_no_pedal_note() }
   claim @sounds.notes.size == (old @sounds).notes.size
     or (@sounds.notes.size == (old @sounds).notes.size - 1 and not @sounds.has(pitch))
   claim if (old self).has_no_stuck_note() { @has_no_stuck_note() }
@@ -216,13 +258,17 @@ fn Voices.start(edit self, pitch: Pitch, velocity: Velocity) {
   claim @sounds.has(pitch)
   claim if @is_held(pitch) and (old self).is_full_of_held_notes() { @is_full_of_held_notes() }
   claim (old self).is_full_of_held_notes() or @spared_held_notes(old self)
-  claim @only_made_room(old self)
+  claim if @is_held(pitch) { @only_made_room(old self) }
   claim @sounds.notes.size == min((old @sounds).notes.size + 1, @sounds.limit)
 
   if @sounds.is_full() {
     at = @least_needed()
+    spec loser = @sounds.notes[at].pitch
     _ = @latched.swap_remove(@sounds.notes[at].pitch)
     @sounds.end(at, :yielded)
+    prove every note in @sounds.notes { note.pitch != loser }
+    prove if (old self).has_no_pedal_note() { @has_no_pedal_note() }
+    prove @ended(loser, :yielded) > 0
   }
 
   @sounds.start(pitch, velocity)
@@ -253,9 +299,14 @@ fn Voices.least_needed(self) -> Size {
   claim result < @sounds.notes.size
   claim @is_held(@sounds.notes[result].pitch)
     == every note in @sounds.notes { @is_held(note.pitch) }
+  claim if @is_latched(@sounds.notes[result].pitch) { @has_no_pedal_note() }
 
   var least = 0
   for at in 1..@sounds.notes.size {
+    invariant if @is_held_or_latched(@sounds.notes[least].pitch) {
+      every note in @sounds.notes[..at] { @is_held_or_latched(note.pitch) }
+    }
+
     if @yields_before(at, least) { least = at }
   }
 
@@ -284,6 +335,7 @@ fn Voices.end_unneeded(edit self) {
   claim @spared_held_notes(old self)
   claim every note in @sounds.notes { @need(note.pitch) is not none }
   claim @ended_only_for(:released, old self)
+  claim if (old self).has_no_pedal_note() { @has_no_pedal_note() }
   claim every pitch: Pitch {
     @need(pitch) is none or @ended(pitch, :released) == (old self).ended(pitch, :released)
   }
@@ -331,6 +383,41 @@ pub spec fn Voices.is_caught(self, pitch: Pitch) -> Bool {
 // Whether a pedal or the latch keeps a note of this pitch.
 pub spec fn Voices.is_kept(self, pitch: Pitch) -> Bool {
   @is_sustain_down or @is_caught(pitch) or @is_latched(pitch)
+}
+
+spec fn Voices.is_held_or_latched(self, pitch: Pitch) -> Bool {
+  @is_latched(pitch) or any hold in @holds { hold.pitch == pitch }
+}
+
+// No sounding note is kept only by a pedal.
+pub spec fn Voices.has_no_pedal_note(self) -> Bool {
+  every note in @sounds.notes { @is_held_or_latched(note.pitch) }
+}
+
+// A pitch is latched just if it should be, unless it yielded in these events, once the pedals had
+// no note left to give.
+pub spec fn Voices.latches(self, pitch: Pitch, should: Bool, events: [NoteEvent]) -> Bool {
+  @is_latched(pitch) == should
+    or (should and ends_for(events, pitch, :yielded) > 0 and @has_no_pedal_note())
+}
+
+// Whether a pitch should be latched once a holder has lifted.
+pub spec fn Voices.is_latched_by_lift(self, holder: Holder, pitch: Pitch) -> Bool {
+  is_own = any hold in @holds { hold.pitch == pitch and hold.holder == holder }
+  is_shared = any hold in @holds { hold.pitch == pitch and hold.holder != holder }
+  if is_own and @latch == :chord { return @is_latched(pitch) or @is_sounding(pitch) }
+  if is_own and @latch == :toggle and not is_shared {
+    return not @is_latched(pitch) and @is_sounding(pitch)
+  }
+
+  @is_latched(pitch)
+}
+
+// No finger or computer key holds two pitches.
+pub spec fn Voices.has_one_pitch_each(self) -> Bool {
+  every a in @holds {
+    every b in @holds { a.holder != b.holder or a.pitch == b.pitch }
+  }
 }
 
 // Something that the player can undo keeps each note.
@@ -386,10 +473,16 @@ spec fn Voices.ended_only_for(self, reason: Ending, before: Voices) -> Bool {
 spec fn Voices.only_made_room(self, before: Voices) -> Bool {
   @ended_only_for(:yielded, before)
     and @sounds.notes.size >= before.sounds.notes.size
+    and (if before.has_no_pedal_note() { @has_no_pedal_note() })
+    and @yields_grew(before)
     and every pitch: Pitch {
       (@sounds.is_full() or @ended(pitch, :yielded) == before.ended(pitch, :yielded))
-        and if @is_latched(pitch) { before.is_latched(pitch) }
+        and @latches(pitch, before.is_latched(pitch), @sounds.unsent)
     }
+}
+
+pub spec fn Voices.yields_grew(self, before: Voices) -> Bool {
+  every pitch: Pitch { @ended(pitch, :yielded) >= before.ended(pitch, :yielded) }
 }
 
 // No note that's held now has ended since an earlier state.
