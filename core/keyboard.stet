@@ -56,6 +56,10 @@ pub type Keyboard {
     identical(@touches, old @touches)
   }
 
+  claim every pub method {
+    identical(@layout, old @layout) and identical(@options, old @options)
+  }
+
   // Each control stays where the player put it.
   claim every pub method except [set_sustain, release_all] {
     @is_sustain_down() == (old self).is_sustain_down()
@@ -69,7 +73,8 @@ pub type Keyboard {
   claim every pub method except [set_octave] { @octave == old @octave }
 
 pub fn Keyboard.new(take layout: Layout, options: Options = Options {}) -> Keyboard {
-  claim result.reported().is_empty() and result.is_at_rest()
+  claim result.reported().is_empty() and result.is_at_rest() and result.is_untouched()
+  claim result.latch() == :off and result.octave == 0
 
   voices =
     Voices.new(options.max_notes, options.yielding, options.resumes, options.drag.bend_range())
@@ -213,6 +218,10 @@ pub fn Keyboard.key_down(edit self, code: Str, velocity: Velocity = default_velo
     @plays(:letter(code), key)
   }
 
+  claim if (old @voices).has_holder(:letter(code)) or not @layout.letters.has(code) {
+    identical(self, old self) and result == Changes {}
+  }
+
   if @voices.has_holder(:letter(code)) { return Changes {} }
   key = @layout.letters.get(code) else return Changes {}
   @hold(:letter(code), key, velocity)
@@ -292,7 +301,7 @@ pub fn Keyboard.set_octave(edit self, octave: Octave) -> Changes {
 // The octave and the kind of latch stay as they are.
 pub fn Keyboard.release_all(edit self) -> Changes {
   claim every pitch: Pitch { starts(@reported(), pitch) == ends(@reported(), pitch) }
-  claim @touches.is_empty() and @voices.holds.is_empty()
+  claim @is_untouched()
 
   @touches.clear()
   @voices.release_all()
@@ -350,6 +359,14 @@ pub spec fn Keyboard.is_at_rest(self) -> Bool {
     and every hold in @voices.holds {
       if hold.holder is :finger(finger) { @key_under(finger) == hold.key }
     }
+}
+
+// Nothing is down, and nothing is kept.
+spec fn Keyboard.is_untouched(self) -> Bool {
+  @touches.is_empty()
+    and @voices.holds.is_empty()
+    and not @is_sostenuto_down()
+    and every pitch: Pitch { not @voices.is_kept(pitch) }
 }
 
 spec fn Keyboard.shows_what_sounds(self) -> Bool {
