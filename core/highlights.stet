@@ -46,6 +46,8 @@ pub fn highlights_for(pitches: [Pitch?], voices: Voices) -> List<Highlight> {
     pitches.map(found => if found is some(pitch) { by_pitch[pitch] } else { Highlight.off })
   for at, hold in voices.holds {
     invariant by_key.size == pitches.size
+
+    // Each key looks as it would if only the holds so far were down.
     invariant every key, highlight in by_key {
       highlight == look_under(voices.holds[..at], voices, key, pitches[key])
     }
@@ -64,8 +66,6 @@ pub fn changed_highlights(before: [Highlight], after: [Highlight]) -> List<KeyHi
 
   var changed = List<KeyHighlight>()
   for key, highlight in after {
-    invariant lists_changes(changed, before[..key], after[..key])
-
     if highlight != before[key] { changed.push(KeyHighlight { key, highlight }) }
   }
 

@@ -186,6 +186,7 @@ pub fn Layout.grid(
     invariant every key in keys { key.bounds.top >= fraction(rows - row, rows) }
 
     for column in 0..columns {
+      // The pads so far don't overlap, and are all below or to the left of this one.
       invariant are_separate_pads(keys)
       invariant every key in keys {
         key.bounds.top >= fraction(rows - row, rows)
@@ -194,7 +195,6 @@ pub fn Layout.grid(
       }
 
       proof fractions_keep_order(column, column + 1, columns)
-      proof fractions_keep_order(rows - row - 1, rows - row, rows)
       number = first + row * row_step + column * column_step
       pitch = Pitch.of(number) else fail :pitch_out_of_range(number)
       bounds = Rect {
@@ -208,7 +208,6 @@ pub fn Layout.grid(
     }
   }
 
-  proof grid_is_touched_as_drawn(keys)
   letters = grid_letters(rows, columns)
   Layout { keys, letters, key_width: fraction(1, columns), key_depth: fraction(1, rows) }
 }

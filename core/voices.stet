@@ -110,8 +110,6 @@ pub fn Voices.press(edit self, hold: Hold) {
 
   @holds.retain(other => other.holder != hold.holder)
   @holds.push(hold)
-  prove if is_one_more { @holds == old @holds + [hold] }
-  prove if is_one_more and (old self).has_no_pedal_note() { @has_no_pedal_note() }
   @end_unneeded()
   prove every other in old @holds {
     other.holder == hold.holder or @endings(other.pitch) == (old self).endings(other.pitch)
@@ -126,7 +124,6 @@ pub fn Voices.press(edit self, hold: Hold) {
         or @bears_out(pitch, :released, @holds))
   }
 
-  prove if is_one_more and (old self).has_no_pedal_note() { @has_no_pedal_note() }
   if not @sounds.has(hold.pitch) { @start(hold.pitch, hold.velocity) }
   prove @is_full_of_held_notes() or @spared_held_notes(before)
   prove @sounds.has(hold.pitch) and @only_made_room(before)

@@ -18,11 +18,6 @@ spec fn are_separate_pads(keys: [Key]) -> Bool {
     }
 }
 
-proof fn grid_is_touched_as_drawn(keys: [Key]) {
-  require are_separate_pads(keys)
-  claim is_touched_as_drawn(keys)
-}
-
 // A piano has two rows: the back, where every key has a part, and the front, which is all white.
 spec fn back_left(pitch: Pitch, lowest: Pitch) -> Int {
   if piano_key(pitch).is_black or pitch <= lowest {
@@ -75,7 +70,6 @@ proof fn places_keep_order(a: Int, b: Int, lowest: Pitch, highest: Pitch) {
   claim across_piano(a, lowest, highest) <= across_piano(b, lowest, highest)
 
   origin = piano_key(lowest).left
-  keys_are_in_order(lowest, highest, lowest, highest)
   fractions_keep_order(a - origin, b - origin, piano_key(highest).right - origin)
 }
 
@@ -131,7 +125,6 @@ proof fn key_is_touched_within_bounds(
   claim if key.is_touched_at(point) { key.bounds.has(point) }
   claim if key.is_black() and key.bounds.has(point) { key.is_touched_at(point) }
 
-  keys_are_in_order(pitch, pitch, lowest, highest)
   places_keep_order(piano_key(pitch).left, back_left(pitch, lowest), lowest, highest)
   places_keep_order(back_right(pitch, highest), piano_key(pitch).right, lowest, highest)
 }
@@ -144,29 +137,20 @@ proof fn rest_is_covered(keys: [Key], at: Int, lowest: Pitch, highest: Pitch, po
   claim any other in keys { other.is_black() and other.bounds.has(point) }
 
   pitch = lowest + at
-  prove is_piano_key(keys[at], pitch, lowest, highest)
   keys_are_in_order(pitch, pitch, lowest, highest)
   places_keep_order(piano_key(pitch).left, back_left(pitch, lowest), lowest, highest)
   places_keep_order(back_right(pitch, highest), piano_key(pitch).right, lowest, highest)
   if point.x < across_piano(back_left(pitch, lowest), lowest, highest) {
     prove at > 0 and is_piano_key(keys[at - 1], pitch - 1, lowest, highest)
-    keys_are_in_order(pitch - 1, pitch, lowest, highest)
-    keys_are_in_order(pitch - 1, pitch, pitch - 1, highest)
-    keys_are_in_order(pitch, pitch, pitch - 1, highest)
     places_keep_order(piano_key(pitch - 1).left, piano_key(pitch).left, lowest, highest)
-    prove piano_key(pitch - 1).is_black or piano_key(pitch - 1).right == piano_key(pitch).left
+
+    // The point is left of the neck, so the key below covers it.
     prove keys[at - 1].is_black() and keys[at - 1].bounds.has(point)
   } else {
-    prove not keys[at].is_black() and point.y < black_length
-    prove not keys[at].areas[1].has(point)
-    prove keys[at].areas[1].left <= point.x
-    prove not (point.x < across_piano(back_right(pitch, highest), lowest, highest))
     prove pitch < highest and is_piano_key(keys[at + 1], pitch + 1, lowest, highest)
-    keys_are_in_order(pitch, pitch + 1, lowest, highest)
-    prove piano_key(pitch).right <= piano_key(pitch + 1).right
     places_keep_order(piano_key(pitch).right, piano_key(pitch + 1).right, lowest, highest)
-    places_keep_order(piano_key(pitch).left, piano_key(pitch + 1).left, lowest, highest)
-    prove piano_key(pitch + 1).is_black or piano_key(pitch + 1).left == piano_key(pitch).right
+
+    // It's right of the neck, so the key above does.
     prove keys[at + 1].is_black() and keys[at + 1].bounds.has(point)
   }
 }
