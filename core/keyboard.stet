@@ -355,6 +355,7 @@ pub spec fn Keyboard.is_at_rest(self) -> Bool {
     and @voices.sounds.limit == @options.max_notes
     and @voices.has_no_stuck_note()
     and @voices.has_one_pitch_each()
+    and @voices.sounds_latched_notes()
     and @shows_what_sounds()
     and every hold in @voices.holds {
       if hold.holder is :finger(finger) { @key_under(finger) == hold.key }

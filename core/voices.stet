@@ -52,6 +52,10 @@ pub type Voices {
     if (old self).has_one_pitch_each() { @has_one_pitch_each() }
   }
 
+  claim every pub method {
+    if (old self).sounds_latched_notes() { @sounds_latched_notes() }
+  }
+
 pub fn Voices.new(
   limit: NoteLimit,
   yielding: Yielding,
@@ -116,6 +120,7 @@ pub fn Voices.press(edit self, hold: Hold) {
   }
 
   spec before = self
+  prove if (old self).sounds_latched_notes() { @sounds_latched_notes_but(hold.pitch) }
   prove @is_held(hold.pitch)
   prove every pitch: Pitch {
     @ended(pitch, :yielded) == (old self).ended(pitch, :yielded)
@@ -237,6 +242,10 @@ pub fn Voices.take_events(edit self) -> List<NoteEvent> { @sounds.take_events() 
 fn Voices.end_to_strike_again(edit self, pitch: Pitch) {
   claim @spared_held_notes(old self)
   claim @ended_only_for(:restruck, old self)
+  claim every other: Pitch {
+    other == pitch or @is_sounding(other) == (old self).is_sounding(other)
+  }
+
   claim if (old self).has_no_pedal_note() { @has_no_pedal_note() }
   claim @sounds.notes.size == (old @sounds).notes.size
     or (@sounds.notes.size == (old @sounds).notes.size - 1 and not @sounds.has(pitch))
@@ -332,6 +341,10 @@ fn Voices.end_unneeded(edit self) {
   claim @spared_held_notes(old self)
   claim every note in @sounds.notes { @need(note.pitch) is not none }
   claim @ended_only_for(:released, old self)
+  claim every pitch: Pitch {
+    if @is_latched(pitch) and (old self).is_sounding(pitch) { @is_sounding(pitch) }
+  }
+
   claim if (old self).has_no_pedal_note() { @has_no_pedal_note() }
   claim every pitch: Pitch {
     @need(pitch) is none or @ended(pitch, :released) == (old self).ended(pitch, :released)
@@ -410,6 +423,14 @@ pub spec fn Voices.is_latched_by_lift(self, holder: Holder, pitch: Pitch) -> Boo
   @is_latched(pitch)
 }
 
+pub spec fn Voices.sounds_latched_notes(self) -> Bool { @sounds_latched_notes_but(-1) }
+
+spec fn Voices.sounds_latched_notes_but(self, striking: Int) -> Bool {
+  every pitch: Pitch {
+    if @is_latched(pitch) and pitch != striking { @is_sounding(pitch) }
+  }
+}
+
 // No finger or computer key holds two pitches.
 pub spec fn Voices.has_one_pitch_each(self) -> Bool {
   every a in @holds {
@@ -475,6 +496,7 @@ spec fn Voices.only_made_room(self, before: Voices) -> Bool {
     and every pitch: Pitch {
       (@sounds.is_full() or @ended(pitch, :yielded) == before.ended(pitch, :yielded))
         and @latches(pitch, before.is_latched(pitch), @sounds.unsent)
+        and if @is_latched(pitch) and before.is_sounding(pitch) { @is_sounding(pitch) }
     }
 }
 
