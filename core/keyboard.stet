@@ -302,6 +302,7 @@ pub fn Keyboard.set_octave(edit self, octave: Octave) -> Changes {
 pub fn Keyboard.release_all(edit self) -> Changes {
   claim every pitch: Pitch { starts(@reported(), pitch) == ends(@reported(), pitch) }
   claim @is_untouched()
+  claim if (old self).is_at_rest() { @has_reasons(result.notes, []) }
 
   @touches.clear()
   @voices.release_all()
@@ -320,6 +321,7 @@ fn Keyboard.hold(edit self, holder: Holder, place: Size?, velocity: Velocity) {
   claim @kept_latch(old self, @voices.sounds.unsent, @begins_chord(old @voices.holds))
   claim @voices.yields_grew(old @voices)
 
+  // `touch_down` may have made notes yield already, and this keeps the reasons for that true.
   claim if (old @voices).has_no_stuck_note()
       and not (old @voices).holds.is_empty()
       and not (old @voices).has_holder(holder) {

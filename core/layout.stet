@@ -160,7 +160,7 @@ fn key_of_piano(pitch: Pitch, lowest: Pitch, highest: Pitch) -> Key {
 }
 
 // Turns a place on the piano that has every pitch into a fraction of a shorter piano's width.
-fn across_piano(place: Int, lowest: Pitch, highest: Pitch) -> F64 {
+fn across_piano(place: Size, lowest: Pitch, highest: Pitch) -> F64 {
   origin = piano_key(lowest).left
   fraction(place - origin, piano_key(highest).right - origin)
 }

@@ -99,7 +99,6 @@ pub fn Voices.press(edit self, hold: Hold) {
   }
 
   claim @yields_grew(old self)
-
   claim @ended_with_reason(old self)
 
   // One more finger neither frees a voice nor leaves a note to the pedals.
@@ -227,6 +226,7 @@ pub fn Voices.set_latch(edit self, latch: Latch) {
 
 pub fn Voices.release_all(edit self) {
   claim @sounds.notes.is_empty()
+  claim @ended_only_for(:released, old self)
 
   @holds.clear()
   @latched.clear()
@@ -425,6 +425,7 @@ pub spec fn Voices.is_latched_by_lift(self, holder: Holder, pitch: Pitch) -> Boo
 
 pub spec fn Voices.sounds_latched_notes(self) -> Bool { @sounds_latched_notes_but(-1) }
 
+// A latched note is silent for a moment while it's struck again.
 spec fn Voices.sounds_latched_notes_but(self, striking: Int) -> Bool {
   every pitch: Pitch {
     if @is_latched(pitch) and pitch != striking { @is_sounding(pitch) }
@@ -500,6 +501,7 @@ spec fn Voices.only_made_room(self, before: Voices) -> Bool {
     }
 }
 
+// A yield that was waiting to be taken still is.
 pub spec fn Voices.yields_grew(self, before: Voices) -> Bool {
   every pitch: Pitch { @ended(pitch, :yielded) >= before.ended(pitch, :yielded) }
 }
