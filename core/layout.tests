@@ -77,6 +77,12 @@ test "a pad's size is a fraction of the keyboard's" {
   expect bounds.width() == 0.25 and bounds.height() == 0.5
 }
 
+test "a key's center is in the middle of a pad, a black key or a white key's front" {
+  expect Layout.grid(2, 4, 48).keys[5].center() == Point { x: 0.375, y: 0.25 }
+  expect Layout.piano(61, 61).keys[0].center() == Point { x: 0.5, y: 0.3 }
+  expect Layout.piano(64, 65).keys[1].center() == Point { x: 0.75, y: 0.8 }
+}
+
 test "a layout's errors say what's wrong" {
   expect "{LayoutError.reversed_range(61, 60)}" == "the lowest pitch, 61, is above the highest, 60"
   expect "{LayoutError.pitch_out_of_range(-1)}"

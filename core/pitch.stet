@@ -16,6 +16,9 @@ test pitch_name {
   127 => "G9"
 }
 
+expect List.filled_by(12, step => pitch_name(48 + step)).join(" ")
+  == "C3 C#3 D3 D#3 E3 F3 F#3 G3 G#3 A3 A#3 B3"
+
 // How hard a note is struck. MIDI keeps 0 to mean that a note ends.
 pub type Velocity = Int where 1 <= it <= 127
 

@@ -21,6 +21,22 @@ test "the letters begin at the C that covers the most keys, near middle C" {
   expect pitch_for(no_c, "KeyA") is none and pitch_for(no_c, "KeyS") == 62
 }
 
+test "on every piano, no other C would give more keys a letter, or as many nearer middle C" {
+  codes = "AWSEDFTGYHUJKOLP".char_list().map(letter => "Key{letter}") + ["Semicolon", "Quote"]
+  lowest = each(0..128)
+  for highest in lowest..128 {
+    reach = List
+      .filled_by(11, octave => 12 * octave)
+      .map(c => (c, min(c + 17, highest) - max(c, lowest) + 1))
+    (c, count) = reach.sorted_by(((start, size)) => (-size, (start - 60).abs()))[0]
+    layout = Layout.piano(lowest, highest)
+    expect layout.letters.size == count
+    for pitch in max(c, lowest)..max(c, lowest) + count {
+      expect pitch_for(layout, codes[pitch - c]) == pitch
+    }
+  }
+}
+
 test "the rows of the computer's keyboard play a grid's bottom rows" {
   large = Layout.grid(5, 12, 40)
   expect ["KeyZ", "Slash", "KeyA", "KeyW", "Digit0"].filter_map(code => pitch_for(large, code))

@@ -14,6 +14,20 @@ test "a finger that misses the keys, or never landed, plays nothing" {
   expect keyboard.touch_up(each(1, 2)).notes == []
 }
 
+test "any two numbers name two fingers" {
+  (one, other) = each((-1, 1), (0, 1 << 32), (Int.min_value(), Int.max_value()))
+  var keyboard = piano()
+  _ = keyboard.touch_down(one, on_c)
+  _ = keyboard.touch_down(other, on_high_c)
+  expect keyboard.touch_move(one, on_d).notes == [:end(60, :released), :start(62, 100)]
+  expect keyboard.touch_up(other).notes == [:end(72, :released)]
+  expect keyboard.touch_up(one).notes == [:end(62, :released)]
+}
+
+test "a key that the layout doesn't have has no pitch" {
+  expect piano().pitch_of(12) == 72 and piano().pitch_of(13) is none
+}
+
 test "a finger whose lift was lost leaves no note behind" {
   var keyboard = piano()
   _ = keyboard.touch_down(1, on_c)
