@@ -66,14 +66,34 @@ Each of these returns `Changes`. Play all of its notes, in order.
 Each note bends by itself, so to send bends over MIDI, give each note its own channel.
 
 ## What's proved
-For every layout, set of options and series of inputs:
-- In a session that ends with `release_all`, every note that starts ends exactly once, whatever the octave does. A note bends or ends only while it's sounding, and never more than `max_notes` sound (proved.stet).
-- With both pedals up and the latch off, only held notes sound. A finger or a computer key that lifts no longer holds anything.
-- A held note isn't ended by another finger's lift, a pedal, the latch or an octave shift. So a note held by two fingers lasts until both lift, unless it gives way at the limit.
-- Another finger's press or slide ends a held note only if every voice is then in use by a held note. So notes kept only by a pedal or the latch give way first.
-- A finger or a computer key that lands on a key makes that key's pitch sound, if it's in range. Finding the key is only tested.
+These hold for every layout, set of options and series of inputs. Most of the claims are on the methods in core/keyboard.stet, and those about whole sessions are in proved.stet.
 
-The proofs are about calls that return. Indexes, and the ranges of the numbers that you pass, are checked at run time.
+**Notes**
+- In a session that ends with `release_all`, every note that starts ends exactly once, whatever the octave does. A note bends or ends only while it's sounding, and never more than `max_notes` sound.
+- A note sounds only while a finger, a computer key, a pedal or the latch keeps it. A finger or a computer key that lifts no longer holds anything.
+- A held note isn't ended by another finger's lift, a pedal, the latch or an octave shift. So a note held by two fingers lasts until both lift, unless it gives way at the limit.
+- A note is `:yielded` only by an input that leaves every voice in use, and one that's `:restruck` is held and sounding afterward.
+- Another finger's press or slide ends a held note only if every voice is then in use by a held note. So notes kept only by a pedal or the latch give way first. A latched note gives way only when no note is left that only a pedal keeps.
+
+**Fingers and computer keys**
+- The key that's found at a point is the one that's seen there, if you draw each key's `bounds` with the black keys last.
+- A finger that lands on a key makes that key's pitch sound, if it's in range. So does a computer key that's in the layout's `letters`, and its repeats do nothing.
+- A finger that stays within the slack of its key can only bend: no note starts or ends, and no highlight changes. That's so wherever on the key it landed, if it strays by less than the slack. With `:bend`, it's so of every move once the finger has a key.
+- After any other move, the finger plays the key that's under it, or nothing if there's none. Moving a finger that isn't down does nothing.
+
+**Pedals and the latch**
+- No note is `:released` while a pedal or the latch keeps it. The sustain pedal keeps every note, and the sostenuto pedal keeps just the pitches that were held as it went down.
+- Only a lift latches a note, and only one that's sounding: always with `:chord`, and with `:toggle` if it's the note's last holder and the note wasn't latched. A latched note sounds until it's toggled off, a new chord begins, the latch goes off, it gives way, or you call `release_all`.
+
+**Highlights**
+- After every input, each key's highlight is the one for what's holding it and what's sounding. `Changes` names just the keys that look different, each with its new look.
+
+The proofs are about calls that return. Indexes, the ranges of the numbers that you pass, and that something keeps each sounding note are checked at run time.
 
 ## What's only tested
-Which key is under a point, wobbles and slides, bends, which notes the pedals and the latch keep, that a pedal's notes yield before latched ones, `yielding`, `resumes` and the highlights. Each has examples, and random sessions are compared with a slow model.
+- Where the keys are drawn, which are black, a grid's pitches, and the size of the key width that the slack is counted in.
+- Which key each computer key plays, the default options, and the pitch names.
+- How far a note bends, vibrato, and velocities.
+- Which note `yielding` picks, `resumes`, and when a note is struck again.
+
+Each has examples. Random sessions are also compared with a slow model, after every input, on which notes start and end and why, on their velocities and bends, and on the highlights (tests/model.tests). The model finds keys in its own pictures of a small grid and two small pianos. Its fingers go anywhere on the keys, onto their edges and off them, with four slacks, vibrato and bends, while the pedals, the latch and the octave change, and with limits of 1 to 4 notes.
