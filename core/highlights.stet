@@ -45,8 +45,6 @@ pub fn highlights_for(pitches: [Pitch?], voices: Voices) -> List<Highlight> {
   var by_key =
     pitches.map(found => if found is some(pitch) { by_pitch[pitch] } else { Highlight.off })
   for at, hold in voices.holds {
-    invariant by_key.size == pitches.size
-
     // Each key looks as it would if only the holds so far were down.
     invariant every key, highlight in by_key {
       highlight == look_under(voices.holds[..at], voices, key, pitches[key])

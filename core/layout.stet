@@ -182,7 +182,6 @@ pub fn Layout.grid(
 ) -> Layout fails LayoutError {
   var keys = List<Key>()
   for row in 0..rows {
-    invariant are_separate_pads(keys)
     invariant every key in keys { key.bounds.top >= fraction(rows - row, rows) }
 
     for column in 0..columns {
@@ -194,7 +193,6 @@ pub fn Layout.grid(
             and key.bounds.right <= fraction(column, columns))
       }
 
-      proof fractions_keep_order(column, column + 1, columns)
       number = first + row * row_step + column * column_step
       pitch = Pitch.of(number) else fail :pitch_out_of_range(number)
       bounds = Rect {

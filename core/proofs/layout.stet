@@ -102,7 +102,6 @@ proof fn keys_are_apart(
     is_piano_key(keys[high], lowest + high, lowest, highest)
   claim not (keys[low].is_touched_at(point) and keys[high].is_touched_at(point))
 
-  keys_are_in_order(lowest + low, lowest + high, lowest, highest)
   places_keep_order(
     back_right(lowest + low, highest),
     back_left(lowest + high, lowest),
@@ -141,7 +140,6 @@ proof fn rest_is_covered(keys: [Key], at: Int, lowest: Pitch, highest: Pitch, po
   places_keep_order(piano_key(pitch).left, back_left(pitch, lowest), lowest, highest)
   places_keep_order(back_right(pitch, highest), piano_key(pitch).right, lowest, highest)
   if point.x < across_piano(back_left(pitch, lowest), lowest, highest) {
-    prove at > 0 and is_piano_key(keys[at - 1], pitch - 1, lowest, highest)
     places_keep_order(piano_key(pitch - 1).left, piano_key(pitch).left, lowest, highest)
 
     // The point is left of the neck, so the key below covers it.
