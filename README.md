@@ -88,7 +88,7 @@ These hold for every layout, set of options and series of inputs. Most of the cl
 **Highlights**
 - After every input, each key's highlight is the one for what's holding it and what's sounding. `Changes` names just the keys that look different, each with its new look.
 
-The proofs are about calls that return. Indexes, the ranges of the numbers that you pass, and that something keeps each sounding note are checked at run time.
+The proofs are about calls that return. Indexes, and the ranges of the numbers that you pass, are checked at run time. That no call panics is only tested.
 
 ## What's only tested
 - Where the keys are drawn, which are black, a grid's pitches, and the size of the key width that the slack is counted in.
