@@ -84,6 +84,16 @@ test "a repeating key plays once, and ends its own note after an octave shift" {
   expect keyboard.key_down("KeyA").notes == [:start(36, 100)]
 }
 
+test "a key that went down beyond the range of pitches stays silent until it's pressed again" {
+  var keyboard = piano()
+  _ = keyboard.set_octave(5)
+  expect keyboard.key_down("KeyK").notes == []
+  _ = keyboard.set_octave(4)
+  expect keyboard.key_down("KeyK").notes == []
+  expect keyboard.key_up("KeyK").notes == []
+  expect keyboard.key_down("KeyK").notes == [:start(120, 100)]
+}
+
 test "a repeating key doesn't take a voice back for a note that yielded" {
   var keyboard = piano(Options { max_notes: 1 })
   _ = keyboard.key_down("KeyA")
