@@ -36,6 +36,23 @@ pub fn play_session(layout: Layout, options: Options, inputs: [Input]) -> List<N
   heard + keyboard.release_all().notes
 }
 
+// Once a computer key is down, its repeats do nothing, whatever else is played until it comes up.
+pub fn repeat_key(
+  edit keyboard: Keyboard,
+  code: Text,
+  velocity: Velocity,
+  meanwhile: [Input],
+) -> Changes {
+  require not meanwhile.any(input => lifts_key(input, code))
+  claim result == Changes {}
+
+  _ = keyboard.key_down(code, velocity)
+  for input in meanwhile { _ = respond(edit keyboard, input) }
+  keyboard.key_down(code, velocity)
+}
+
+fn lifts_key(input: Input, code: Text) -> Bool { input == :key_up(code) or input == :release_all }
+
 fn respond(edit keyboard: Keyboard, input: Input) -> Changes {
   claim keyboard.reported() == (old keyboard).reported() + result.notes
   claim if (old keyboard).is_at_rest() { keyboard.is_at_rest() }

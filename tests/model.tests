@@ -199,10 +199,7 @@ fn Model.land(edit self, who: Int, key: Int?, velocity: Int, in_tune_at: Int? = 
   }
 
   @presses.retain(press => press.who != who)
-  if pitch >= 0 or who < 10 {
-    @presses.push(Press { who, key, pitch, velocity, in_tune_at })
-  }
-
+  @presses.push(Press { who, key, pitch, velocity, in_tune_at })
   @drop_unkept()
   if pitch < 0 { return }
 
