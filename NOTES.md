@@ -18,6 +18,7 @@ SPEC.md is a short brief, so these were decided here.
 ## Other rules
 - A fast slide plays only the keys that its reported points are on, and not those in between.
 - A finger that lands off the keys, or slides off them, plays when it slides onto one.
+- A finger or a computer key that's down on a key beyond MIDI's range stays silent when the octave shifts back.
 - A second `touch_down` for a finger that's already down ends the first touch.
 - The bends of fingers on one note add up, as far as the bend range. A note that no finger holds goes back in tune.
 - A finger has no vibrato once it has slid, so a slide ends in tune.

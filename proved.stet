@@ -47,7 +47,12 @@ pub fn repeat_key(
   claim result == Changes {}
 
   _ = keyboard.key_down(code, velocity)
-  for input in meanwhile { _ = respond(edit keyboard, input) }
+  for input in meanwhile {
+    invariant keyboard.is_letter_down(code) or not keyboard.layout.letters.has(code)
+
+    _ = respond(edit keyboard, input)
+  }
+
   keyboard.key_down(code, velocity)
 }
 
@@ -56,6 +61,13 @@ fn lifts_key(input: Input, code: Text) -> Bool { input == :key_up(code) or input
 fn respond(edit keyboard: Keyboard, input: Input) -> Changes {
   claim keyboard.reported() == (old keyboard).reported() + result.notes
   claim if (old keyboard).is_at_rest() { keyboard.is_at_rest() }
+
+  claim identical(keyboard.layout, old keyboard.layout)
+  claim every code: Text {
+    if (old keyboard).is_letter_down(code) and not lifts_key(input, code) {
+      keyboard.is_letter_down(code)
+    }
+  }
 
   // A screen that redraws only the keys that are reported stays up to date.
   claim lists_changes(result.highlights, old keyboard.highlights, keyboard.highlights)

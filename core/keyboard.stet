@@ -46,6 +46,8 @@ pub type Keyboard {
   pub readonly highlights: List<Highlight>,
   // Every finger that's down, even off the keys, since it may slide onto one.
   touches: Map<Int, Touch> = Map(),
+  // Each of the layout's letters that's down, even on a silent key, so that its repeats are known.
+  letters_down: Set<Text> = Set(),
   voices: Voices,
 }
   claim every pub method {
@@ -54,6 +56,10 @@ pub type Keyboard {
 
   claim every pub method except [touch_down, touch_move, touch_up, touch_cancel, release_all] {
     identical(@touches, old @touches)
+  }
+
+  claim every pub method except [key_down, key_up, release_all] {
+    identical(@letters_down, old @letters_down)
   }
 
   claim every pub method {
@@ -214,26 +220,31 @@ pub fn Keyboard.key_down(edit self, code: Str, velocity: Velocity = default_velo
     @kept_latch(old self, result.notes, @begins_chord(old @voices.holds))
   }
 
-  claim if not (old @voices).has_holder(:letter(code)) and @layout.letters.get(code) is some(key) {
+  claim @is_letter_down(code) or not @layout.letters.has(code)
+  claim @left_other_letters(old self, code)
+  claim if not (old self).is_letter_down(code) and @layout.letters.get(code) is some(key) {
     @plays(:letter(code), key)
   }
 
-  claim if (old @voices).has_holder(:letter(code)) or not @layout.letters.has(code) {
+  claim if (old self).is_letter_down(code) or not @layout.letters.has(code) {
     identical(self, old self) and result == Changes {}
   }
 
-  if @voices.has_holder(:letter(code)) { return Changes {} }
+  if @letters_down.has(code) { return Changes {} }
   key = @layout.letters.get(code) else return Changes {}
+  @letters_down.add(code)
   @hold(:letter(code), key, velocity)
   @take_changes()
 }
 
 pub fn Keyboard.key_up(edit self, code: Str) -> Changes {
+  claim not @is_letter_down(code) and @left_other_letters(old self, code)
   claim @voices.holds == (old self).others(:letter(code))
   claim if (old self).is_at_rest() { spares(result.notes, @voices.holds) }
   claim if (old self).is_at_rest() { @has_reasons(result.notes, @voices.holds) }
   claim if (old self).is_at_rest() { @answered_lift(old self, result.notes, :letter(code)) }
 
+  _ = @letters_down.swap_remove(code)
   @voices.lift(:letter(code))
   @take_changes()
 }
@@ -305,6 +316,7 @@ pub fn Keyboard.release_all(edit self) -> Changes {
   claim if (old self).is_at_rest() { @has_reasons(result.notes, []) }
 
   @touches.clear()
+  @letters_down.clear()
   @voices.release_all()
   @take_changes()
 }
@@ -367,6 +379,7 @@ pub spec fn Keyboard.is_at_rest(self) -> Bool {
 // Nothing is down, and nothing is kept.
 spec fn Keyboard.is_untouched(self) -> Bool {
   @touches.is_empty()
+    and @letters_down.is_empty()
     and @voices.holds.is_empty()
     and not @is_sostenuto_down()
     and every pitch: Pitch { not @voices.is_kept(pitch) }
@@ -391,6 +404,14 @@ spec fn Keyboard.key_under(self, finger: Int) -> Size? { (try @touches.get(finge
 spec fn Keyboard.left_other_fingers(self, before: Keyboard, finger: Int) -> Bool {
   every other: Int {
     other == finger or identical(@touches.get(other), before.touches.get(other))
+  }
+}
+
+pub spec fn Keyboard.is_letter_down(self, code: Text) -> Bool { @letters_down.has(code) }
+
+spec fn Keyboard.left_other_letters(self, before: Keyboard, code: Text) -> Bool {
+  every other: Text {
+    other == code or @is_letter_down(other) == before.is_letter_down(other)
   }
 }
 
