@@ -72,7 +72,7 @@ These hold for every layout, set of options and series of inputs. Most of the cl
 - In a session that ends with `release_all`, every note that starts ends exactly once, whatever the octave does. A note bends or ends only while it's sounding, and never more than `max_notes` sound.
 - A note sounds only while a finger, a computer key, a pedal or the latch keeps it. A finger or a computer key that lifts no longer holds anything.
 - A held note isn't ended by another finger's lift, a pedal, the latch or an octave shift. So a note held by two fingers lasts until both lift, unless it gives way at the limit.
-- A note is `:yielded` only by an input that leaves every voice in use, and one that's `:restruck` is held and sounding afterward.
+- A note is `:yielded` only by an input that leaves every voice in use, and one that's `:restruck` is held and sounding afterward. A note that another finger or computer key holds is never struck again, even at the limit.
 - Another finger's press or slide ends a held note only if every voice is then in use by a held note. So notes kept only by a pedal or the latch give way first. A latched note gives way only when no note is left that only a pedal keeps.
 
 **Fingers and computer keys**

@@ -118,6 +118,7 @@ pub fn Keyboard.touch_down(
     @voices.is_full_of_held_notes() or spares(result.notes, @others(:finger(finger)))
   }
 
+  claim if (old self).is_at_rest() { shares(result.notes, @others(:finger(finger))) }
   claim if (old self).is_at_rest() { @has_reasons(result.notes, @others(:finger(finger))) }
   claim if (old self).is_at_rest() {
     @kept_latch(old self, result.notes, @begins_chord(@others(:finger(finger))))
@@ -147,6 +148,7 @@ pub fn Keyboard.touch_move(edit self, finger: Int, point: Point) -> Changes {
     @voices.is_full_of_held_notes() or spares(result.notes, @others(:finger(finger)))
   }
 
+  claim if (old self).is_at_rest() { shares(result.notes, @others(:finger(finger))) }
   claim if (old self).is_at_rest() { @has_reasons(result.notes, @others(:finger(finger))) }
   claim if (old self).is_at_rest() {
     @kept_latch(old self, result.notes, @begins_chord(old @voices.holds))
@@ -215,6 +217,7 @@ pub fn Keyboard.key_down(edit self, code: Str, velocity: Velocity = default_velo
     @voices.is_full_of_held_notes() or spares(result.notes, @others(:letter(code)))
   }
 
+  claim if (old self).is_at_rest() { shares(result.notes, @others(:letter(code))) }
   claim if (old self).is_at_rest() { @has_reasons(result.notes, @others(:letter(code))) }
   claim if (old self).is_at_rest() {
     @kept_latch(old self, result.notes, @begins_chord(old @voices.holds))
@@ -329,6 +332,7 @@ fn Keyboard.hold(edit self, holder: Holder, place: Size?, velocity: Velocity) {
     @voices.endings(other.pitch) == (old @voices).endings(other.pitch)
   }
 
+  claim @voices.restruck_none_of(@others(holder), old @voices)
   claim @voices.ended_with_reason(old @voices)
   claim @kept_latch(old self, @voices.sounds.unsent, @begins_chord(old @voices.holds))
   claim @voices.yields_grew(old @voices)
@@ -445,6 +449,11 @@ spec fn Keyboard.others(self, holder: Holder) -> [Hold] {
 // These events end none of the notes of these holds.
 spec fn spares(events: [NoteEvent], holds: [Hold]) -> Bool {
   every hold in holds { ends(events, hold.pitch) == 0 }
+}
+
+// These events strike none of the notes of these holds again.
+spec fn shares(events: [NoteEvent], holds: [Hold]) -> Bool {
+  every hold in holds { ends_for(events, hold.pitch, :restruck) == 0 }
 }
 
 // These events release no note that a pedal, the latch or one of these holds keeps. A note yields

@@ -99,6 +99,7 @@ pub fn Voices.press(edit self, hold: Hold) {
   }
 
   claim @yields_grew(old self)
+  claim @restruck_none_of(old @holds, old self)
   claim @ended_with_reason(old self)
 
   // One more finger neither frees a voice nor leaves a note to the pedals.
@@ -242,6 +243,7 @@ pub fn Voices.take_events(edit self) -> List<NoteEvent> { @sounds.take_events() 
 fn Voices.end_to_strike_again(edit self, pitch: Pitch) {
   claim @spared_held_notes(old self)
   claim @ended_only_for(:restruck, old self)
+  claim @restruck_none_of(@holds, old self)
   claim every other: Pitch {
     other == pitch or @is_sounding(other) == (old self).is_sounding(other)
   }
@@ -485,6 +487,12 @@ spec fn Voices.ended_only_for(self, reason: Ending, before: Voices) -> Bool {
     every why: Ending {
       why == reason or @ended(pitch, why) == before.ended(pitch, why)
     }
+  }
+}
+
+pub spec fn Voices.restruck_none_of(self, holds: [Hold], before: Voices) -> Bool {
+  every hold in holds {
+    @ended(hold.pitch, :restruck) == before.ended(hold.pitch, :restruck)
   }
 }
 
