@@ -5,6 +5,9 @@ SPEC.md is a short brief, so these were decided here.
 - **Does a note held by two fingers outlast the limit?** No. If every sounding note is under a finger and another is played, one of them yields, since a new note always sounds.
 - **Where do latched notes stand at the limit?** Between the two that SPEC.md names: they yield after notes kept only by a pedal, and before notes under a finger.
 - **What is "a note"?** A pitch. Fingers and computer keys on one pitch share one note, even on different pads of a grid.
+- **Does a finger that slides off the keys and back begin a new chord?** Yes, if nothing else is held, so with `:chord` the latched notes end though it never lifted. Waiting for every finger to lift would instead let a palm beside the keys keep one chord growing.
+- **Should a latched or sustained note show when the octave shift leaves it without a key?** It doesn't. It sounds on with nothing lit, and can't be toggled off until the octave shifts back. `keyboard.notes()` still lists it.
+- **With `resumes`, should a waiting note sound between a lost lift and that finger's next `touch_down`?** It does, as after `touch_cancel`, so one `Changes` can start it and make it yield at once, which may click.
 
 ## Rules that must always hold
 1. Every note that starts ends exactly once, even if the octave shifts while it's held.

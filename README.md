@@ -50,7 +50,7 @@ Each of these returns `Changes`. Play all of its notes, in order.
 | `key_down(code, velocity: 100)`, `key_up(code)` | A computer key goes down or up. Repeats and other codes are ignored. |
 | `set_sustain(is_down)` | The pedal that keeps every note moves. |
 | `set_sostenuto(is_down)` | The pedal that keeps just the notes held as it went down moves. |
-| `set_latch(latch)` | With `:toggle`, one tap turns a note on and the next turns it off. With `:chord`, a chord stays until the next begins. `:off` lets them go. |
+| `set_latch(latch)` | With `:toggle`, one tap turns a note on and the next turns it off. With `:chord`, a chord stays until the next begins, with a note that's played while none is held. `:off` lets them go. |
 | `set_octave(octave)` | New notes shift by -10 to 10 octaves. Those that are sounding keep their pitches. |
 | `release_all()` | The window loses the focus, or you're about to replace the keyboard. Every note ends, and the pedals lift. |
 
@@ -61,9 +61,9 @@ Each of these returns `Changes`. Play all of its notes, in order.
 | `yielding` | `:oldest` | Which of those goes: `:oldest`, `:newest`, `:lowest`, `:highest` or `:quietest`. |
 | `resumes` | `false` | Whether a note that gave way starts again when there's room, if it's still held. It suits a synthesizer with one voice. |
 | `drag` | `:slide(vibrato: 0)` | With `:slide`, a finger plays each key that it slides onto, and a wobble bends the note by up to `vibrato` cents. With `:bend(cents_per_key: 200, max_cents: 200)`, it keeps its first note and bends it by moving sideways. |
-| `slack` | `0.2` | How far a finger may stray and still be wobbling, in key widths: beyond its key's edge for `:slide`, or from where it landed for `:bend`. |
+| `slack` | `0.2` | How far a finger may stray and still be wobbling, in key widths: beyond its key's edge for `:slide`, or from where it landed for `:bend`. Up and down, it's counted in a pad's height, or a quarter of a piano's. |
 
-Each note bends by itself, so to send bends over MIDI, give each note its own channel.
+Each note bends by itself, so to send bends over MIDI, give each note its own channel. A note may end while it's bent, and every note starts in tune, so reset the channel's bend at each `:start`.
 
 ## What's proved
 These hold for every layout, set of options and series of inputs. Most of the claims are on the methods in core/keyboard.stet, and those about whole sessions are in proved.stet.
@@ -77,7 +77,7 @@ These hold for every layout, set of options and series of inputs. Most of the cl
 
 **Fingers and computer keys**
 - The key that's found at a point is the one that's seen there, if you draw each key's `bounds` with the black keys last.
-- A finger that lands on a key makes that key's pitch sound, if it's in range. So does a computer key that's in the layout's `letters`, and its repeats do nothing.
+- A finger that lands on a key makes that key's pitch sound, if it's in range. So does a computer key that's in the layout's `letters`, and its repeats do nothing until `key_up` or `release_all`.
 - A finger that stays within the slack of its key can only bend: no note starts or ends, and no highlight changes. That's so wherever on the key it landed, if it strays by less than the slack. With `:bend`, it's so of every move once the finger has a key.
 - After any other move, the finger plays the key that's under it, or nothing if there's none. Moving a finger that isn't down does nothing.
 
@@ -86,7 +86,7 @@ These hold for every layout, set of options and series of inputs. Most of the cl
 - Only a lift latches a note, and only one that's sounding: always with `:chord`, and with `:toggle` if it's the note's last holder and the note wasn't latched. A latched note sounds until it's toggled off, a new chord begins, the latch goes off, it gives way, or you call `release_all`.
 
 **Highlights**
-- After every input, each key's highlight is the one for what's holding it and what's sounding. `Changes` names just the keys that look different, each with its new look.
+- After every input, each key's highlight is the one for what's holding it and what's sounding. `Changes` names just the keys that look different, each with its new look. A note that no finger or computer key holds lights nothing while the octave shift leaves it without a key.
 
 The proofs are about calls that return. Indexes, and the ranges of the numbers that you pass, are checked at run time. That no call panics is only tested.
 
@@ -94,6 +94,7 @@ The proofs are about calls that return. Indexes, and the ranges of the numbers t
 - Where the keys are drawn, which are black, a grid's pitches, and the size of the key width that the slack is counted in.
 - Which key each computer key plays, the default options, and the pitch names.
 - How far a note bends, vibrato, and velocities.
-- Which note `yielding` picks, `resumes`, and when a note is struck again.
+- Which note `yielding` picks, `resumes`, and when a note that nobody holds is struck again.
+- That an input starts no extra note, which a pedal would then keep.
 
 Each has examples. Random sessions are also compared with a slow model, after every input, on which notes start and end and why, on their velocities and bends, and on the highlights (tests/model.tests). The model finds keys in its own pictures of a small grid and two small pianos. Its fingers go anywhere on the keys, onto their edges and off them, with four slacks, vibrato and bends, while the pedals, the latch and the octave change, and with limits of 1 to 4 notes.

@@ -18,7 +18,8 @@ pub type Latch =
   | off
   // One tap turns a note on, and the next turns it off.
   | toggle
-  // A chord stays on until the next one, which begins with the first press after all have lifted.
+  // A chord stays on until the next one, which begins with a note that's played while none is held.
+  // A finger that has slid off the keys holds none.
   | chord
 
 // What keeps a note sounding. At the limit, a note of a lower rank gives way first.
