@@ -48,6 +48,7 @@ pub fn repeat_key(
 
   _ = keyboard.key_down(code, velocity)
   for input in meanwhile {
+    // The keyboard remembers the key all along, unless it ignores that code anyway.
     invariant keyboard.is_letter_down(code) or not keyboard.layout.letters.has(code)
 
     _ = respond(edit keyboard, input)
