@@ -1,31 +1,46 @@
 # Notes
+"The player" means fingers and computer keys. A "part" is played by the program.
 
 ## Open questions
-SPEC.md is a short brief, so these were decided here.
-- **Does a note held by two fingers outlast the limit?** No. If every sounding note is under a finger and another is played, one of them yields, since a new note always sounds.
-- **Where do latched notes stand at the limit?** Between the two that SPEC.md names: they yield after notes kept only by a pedal, and before notes under a finger.
-- **What is "a note"?** A pitch. Fingers and computer keys on one pitch share one note, even on different pads of a grid.
-- **Does a finger that slides off the keys and back begin a new chord?** Yes, if nothing else is held, so with `:chord` the latched notes end though it never lifted. Waiting for every finger to lift would instead let a palm beside the keys keep one chord growing.
-- **Should a latched or sustained note show when the octave shift leaves it without a key?** It doesn't. It sounds on with nothing lit, and can't be toggled off until the octave shifts back. `keyboard.notes()` still lists it.
-- **With `resumes`, should a waiting note sound between a lost lift and that finger's next `touch_down`?** It does, as after `touch_cancel`, so one `Changes` can start it and make it yield at once, which may click.
+None.
 
 ## Rules that must always hold
 1. Every note that starts ends exactly once, even if the octave shifts while it's held.
-2. No note is stuck: it sounds only while a finger, a computer key, a pedal or the latch keeps it.
-3. A note held by two fingers lasts until both lift.
-4. No more notes sound at once than the developer allowed.
-5. At the limit, notes kept only by the pedal give way before notes under a finger.
+2. No note is stuck: it sounds only while a finger, a computer key, a pedal, the latch or a part keeps it.
+3. A note held by two fingers lasts until both lift, unless it gives way at the limit. It can do so only when the player holds every sounding note and plays another.
+4. No more notes sound at once than the developer allowed, counting the player's and the parts' together.
+5. At the limit, notes kept only by a pedal give way first, then parts' notes, then latched ones, and then those that the player holds.
 6. A finger plays the key that's drawn under it, and a wobble never changes the note.
 7. The highlights show what's sounding.
+8. Nothing that a part does ends, strikes again or bends a note that's already sounding, and that the player holds or has latched.
+9. A note that isn't the player's ends as soon as its last part stops it.
+10. Parts make no difference to a session that plays none.
 
 ## Other rules
+- A note is a pitch. Fingers, computer keys and parts on one pitch share one note, even on different pads of a grid.
 - A fast slide plays only the keys that its reported points are on, and not those in between.
 - A finger that lands off the keys, or slides off them, plays when it slides onto one.
-- A finger or a computer key that's down on a key beyond MIDI's range stays silent when the octave shifts back.
+- A finger or a computer key that's down on a key beyond MIDI's range stays silent when the octave shifts back, and that key looks as if it were up.
 - A second `touch_down` for a finger that's already down ends the first touch.
 - The bends of fingers on one note add up, as far as the bend range. A note that no finger holds goes back in tune.
 - A finger has no vibrato once it has slid, so a slide ends in tune.
 - A point that isn't a number is on no key, and leaves a bend as it was.
-- Playing a note that only a pedal keeps ends it and starts it again, and it then counts as the newest.
+- Playing a note that only a pedal keeps ends it and starts it again. A note that's struck again counts as the newest, and one that's joined keeps its age and its velocity.
 - The latch acts when a finger lifts, so turning it on catches a chord that's already held. With two fingers on a note, only the last to leave can toggle it.
 - A latched note that yields is no longer latched. Changing between `:toggle` and `:chord` keeps the latched notes.
+- A finger that slides off the keys and back begins a new chord if the player holds nothing else, so with `:chord` the latch lets go though the finger never lifted.
+- A latched or sustained note that the octave shift leaves without a key sounds on with nothing lit, and can't be toggled off until the octave shifts back. `keyboard.notes()` still lists it.
+- With `resumes`, a waiting note sounds between a lost lift and that finger's next `touch_down`, as after `touch_cancel`. So one `Changes` can start it and make it yield.
+
+### Parts
+- A part is named by any Int, and holds any number of exact pitches, which need no key and ignore the octave shift.
+- One stop undoes any number of that part's starts, and stopping what it doesn't hold does nothing. `release_all` stops every part.
+- Notes that are released together end oldest first. A note that's struck again ends before any that the same press releases.
+- A part joins, unheard, a sounding note that the player holds or has latched. It strikes any other sounding note again, even its own.
+- The player strikes a part's note again, unless the player already holds it or it's toggled on. Striking again takes a note from nobody.
+- The pedals and the latch keep only the player's notes. A note is the player's from when the player holds it until no finger, computer key, latch or pedal keeps it, or it gives way.
+- Parts never latch or unlatch a note, and have no say in when a chord begins.
+- A note ranks by its strongest keeper. A part's new note takes a voice only from a pedal or a part. Otherwise nothing changes, and the part doesn't hold it.
+- Every part loses a note that gives way, for good. With `resumes`, the player's waiting notes take voices from parts too.
+- If a part starts a pitch whose key is down but silenced, the player holds that note again, and it takes that finger's bend at once.
+- A key that would look pressed is `:matched` if a part holds a note that it's down for. A key that's up is `:guided` if a part is the strongest keeper of the note that it would play now.
