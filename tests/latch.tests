@@ -95,3 +95,21 @@ test "a note of a latched chord is reported as yielding, whether it's latched or
   expect keyboard.touch_down(2, on_e).notes == [:end(62, :yielded), :start(64, 100)]
   expect keyboard.touch_down(3, on_g).notes == [:end(60, :yielded), :start(67, 100)]
 }
+
+test "a finger that slides off the keys and back begins a new chord" {
+  var keyboard = piano()
+  _ = keyboard.set_latch(:chord)
+  _ = keyboard.touch_down(1, on_e)
+  _ = tap(edit keyboard, on_c)
+  expect keyboard.touch_move(1, Point { ..on_e, y: 2.0 }).notes == [:end(64, :released)]
+  expect keyboard.touch_move(1, on_e).notes == [:end(60, :released), :start(64, 100)]
+}
+
+test "a kept note that the octave shift leaves without a key sounds on, and lights nothing" {
+  var keyboard = piano()
+  _ = if each(true, false) { keyboard.set_latch(:toggle) } else { keyboard.set_sustain(true) }
+  _ = tap(edit keyboard, on_c)
+  expect keyboard.set_octave(1).notes == []
+  expect keyboard.highlights.all(look => look == :off)
+  expect keyboard.notes().map(note => note.pitch) == [60]
+}

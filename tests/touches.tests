@@ -85,3 +85,18 @@ test "every pitch can sound at once, on the largest piano and the largest grid" 
   changes = keyboard.release_all()
   expect changes.notes.size == 128 and changes.highlights.size == layout.keys.size
 }
+
+test "a note under two fingers gives way when every voice is held" {
+  var keyboard = piano(Options { max_notes: 1 })
+  _ = keyboard.touch_down(1, on_c)
+  _ = keyboard.touch_down(2, on_c)
+  expect keyboard.touch_down(3, on_d).notes == [:end(60, :yielded), :start(62, 100)]
+}
+
+test "a waiting note resumes between a lost lift and that finger's next landing" {
+  var keyboard = piano(Options { max_notes: 1, resumes: true })
+  _ = keyboard.touch_down(1, on_c)
+  _ = keyboard.touch_down(2, on_d)
+  expect keyboard.touch_down(2, on_high_c).notes
+    == [:end(62, :released), :start(60, 100), :end(60, :yielded), :start(72, 100)]
+}
