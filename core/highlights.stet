@@ -15,6 +15,8 @@ pub type Highlight =
   | held_elsewhere
   | latched
   | sustained
+  // A part holds its note, which the player neither holds nor has latched.
+  | guided
 
 // A key is named by its position in the layout.
 pub data KeyHighlight { key: Size, highlight: Highlight }
@@ -38,6 +40,7 @@ pub fn highlights_for(pitches: [Pitch?], voices: Voices) -> List<Highlight> {
     by_pitch[note.pitch] = match voices.need_of_sounding(note.pitch) {
       :held => :held_elsewhere
       :latched => :latched
+      :guided => :guided
       :sustained => :sustained
     }
   }
@@ -86,7 +89,8 @@ spec fn look_under(holds: [Hold], voices: Voices, key: Int, pitch: Pitch?) -> Hi
 // How a sounding note looks on a key that isn't down.
 spec fn note_look(voices: Voices, pitch: Pitch) -> Highlight {
   if any hold in voices.holds { hold.pitch == pitch } { return :held_elsewhere }
-  if voices.is_latched(pitch) { :latched } else { :sustained }
+  if voices.is_latched(pitch) { return :latched }
+  if voices.parts.has(pitch) { :guided } else { :sustained }
 }
 
 // The changes name just the keys that look different, each with its new look.

@@ -310,9 +310,34 @@ pub fn Keyboard.set_octave(edit self, octave: Octave) -> Changes {
   @take_changes()
 }
 
-// Ends every note, forgets every finger and computer key, and lifts both pedals. Call it when the
-// window loses the focus, since the lifts will then never arrive, and before dropping the keyboard.
-// The octave and the kind of latch stay as they are.
+// The program starts a note of its own, at an exact pitch that needs no key. `part` is any number,
+// and has nothing to do with the fingers'. If the note needs a voice, and the player holds or has
+// latched them all, nothing changes.
+pub fn Keyboard.start_part_note(
+  edit self,
+  part: Int,
+  pitch: Pitch,
+  velocity: Velocity = default_velocity,
+) -> Changes {
+  @voices.start_part_note(part, pitch, velocity)
+  @take_changes()
+}
+
+// A part lets go of a pitch, however often it has started it.
+pub fn Keyboard.stop_part_note(edit self, part: Int, pitch: Pitch) -> Changes {
+  @voices.stop_part_note(part, pitch)
+  @take_changes()
+}
+
+// A part lets go of all its notes. Those that nothing else keeps end, oldest first.
+pub fn Keyboard.stop_part(edit self, part: Int) -> Changes {
+  @voices.stop_part(part)
+  @take_changes()
+}
+
+// Ends every note, forgets every finger and computer key, stops every part, and lifts both pedals.
+// Call it when the window loses the focus, since the lifts will then never arrive, and before
+// dropping the keyboard. The octave and the kind of latch stay as they are.
 pub fn Keyboard.release_all(edit self) -> Changes {
   claim every pitch: Pitch { starts(@reported(), pitch) == ends(@reported(), pitch) }
   claim @is_untouched()

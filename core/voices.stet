@@ -1,5 +1,6 @@
 // Decides which notes sound, from what's holding them. It knows nothing of where the keys are.
 
+import ./parts { Parts }
 import ./pitch { BendRange, Cents, Pitch, Velocity }
 import ./sounds { Ending, Note, NoteEvent, NoteLimit, Sounds }
 import ./stream { ends, ends_for, has_only_bends }
@@ -22,11 +23,13 @@ pub type Latch =
   // A finger that has slid off the keys holds none.
   | chord
 
-// What keeps a note sounding. At the limit, a note of a lower rank gives way first.
+// What keeps a note sounding. At the limit, a note of a lower rank gives way first. A guided note
+// is one that a part holds, and "held" by itself always means by a finger or a computer key.
 pub table Need | rank: Int {
   sustained    | 0
-  latched      | 1
-  held         | 2
+  guided       | 1
+  latched      | 2
+  held         | 3
 }
 
 pub type Voices {
@@ -39,6 +42,7 @@ pub type Voices {
   caught: List<Pitch>? = none,
   pub readonly latch: Latch = :off,
   latched: Set<Pitch> = Set(),
+  pub readonly parts: Parts = Parts.new(),
   yielding: Yielding,
   resumes: Bool,
   bend_range: BendRange,
@@ -78,7 +82,8 @@ pub fn Voices.is_sostenuto_down(self) -> Bool { @caught is not none }
 pub fn Voices.need(self, pitch: Pitch) -> Need? {
   if @is_held(pitch) { return :held }
   if @latched.has(pitch) { return :latched }
-  if @is_sustain_down or (@caught is some(pitches) and pitches.has(pitch)) { return :sustained }
+  if @parts.has(pitch) { return :guided }
+  if @is_under_pedal(pitch) { return :sustained }
   none
 }
 
@@ -226,18 +231,62 @@ pub fn Voices.set_latch(edit self, latch: Latch) {
   @end_unneeded()
 }
 
+// A part joins a note that the player holds or has latched, and strikes any other again. It does
+// nothing if it would need the voice of such a note.
+pub fn Voices.start_part_note(edit self, part: Int, pitch: Pitch, velocity: Velocity) {
+  is_players = @is_held(pitch) or @is_players(pitch)
+  if @sounds.find(pitch) is some(at) {
+    if not @outranks_parts(pitch) { @sounds.end(at, :restruck) }
+  } else if @sounds.is_full() and @outranks_parts(@sounds.notes[@least_needed()].pitch) {
+    return
+  }
+
+  @parts.add(part, pitch, is_players)
+  if @sounds.has(pitch) { return }
+  @start(pitch, velocity)
+
+  // A finger whose note was silenced may be bending this pitch.
+  @update_bend(@sounds.notes.size - 1)
+}
+
+// A note that isn't the player's ends with its last part, whatever the pedals do. No note resumes
+// in its place, since one only waits while the player holds every voice.
+pub fn Voices.stop_part_note(edit self, part: Int, pitch: Pitch) {
+  is_players = @is_players(pitch)
+  @parts.remove(part, pitch)
+  if is_players or @parts.has(pitch) { return }
+  if @sounds.find(pitch) is some(at) { @sounds.end(at, :released) }
+}
+
+pub fn Voices.stop_part(edit self, part: Int) {
+  for note in copy @sounds.notes { @stop_part_note(part, note.pitch) }
+}
+
 pub fn Voices.release_all(edit self) {
   claim @sounds.notes.is_empty()
   claim @ended_only_for(:released, old self)
 
   @holds.clear()
   @latched.clear()
+  @parts.clear()
   @is_sustain_down = false
   @caught = none
   @end_unneeded()
 }
 
 pub fn Voices.take_events(edit self) -> List<NoteEvent> { @sounds.take_events() }
+
+fn Voices.outranks_parts(self, pitch: Pitch) -> Bool { @is_held(pitch) or @latched.has(pitch) }
+
+fn Voices.is_under_pedal(self, pitch: Pitch) -> Bool {
+  @is_sustain_down or (@caught is some(pitches) and pitches.has(pitch))
+}
+
+// A note is the player's from when the player holds it until no finger, computer key, latch or
+// pedal keeps it. Only a part can keep it sounding after that.
+pub fn Voices.is_players(self, pitch: Pitch) -> Bool {
+  @sounds.has(pitch) and not @parts.has_alone(pitch)
+}
 
 // A note that's under a finger is shared, and one that's toggled on is only touched to turn it off.
 // Any other that's still ringing is struck again.
@@ -274,6 +323,7 @@ fn Voices.start(edit self, pitch: Pitch, velocity: Velocity) {
     at = @least_needed()
     spec loser = @sounds.notes[at].pitch
     _ = @latched.swap_remove(@sounds.notes[at].pitch)
+    @parts.lose(@sounds.notes[at].pitch)
     @sounds.end(at, :yielded)
     prove every note in @sounds.notes { note.pitch != loser }
     prove if (old self).has_no_pedal_note() { @has_no_pedal_note() }
@@ -355,6 +405,8 @@ fn Voices.end_unneeded(edit self) {
 
   claim if (old self).has_no_stuck_note() { identical(self, old self) }
 
+  @update_players_notes()
+
   var at = 0
   while at < @sounds.notes.size {
     decreases @sounds.notes.size - at
@@ -363,8 +415,14 @@ fn Voices.end_unneeded(edit self) {
   }
 }
 
-// The bends of a note's holders add up, so the pitch doesn't flicker between two moving fingers,
-// and a note that no finger holds is back in tune.
+// Once the player has let go of a part's note, a pedal that goes down later can't take it back.
+fn Voices.update_players_notes(edit self) {
+  for pitch in @parts.pitches() {
+    is_sustained = @is_under_pedal(pitch) and not @parts.has_alone(pitch)
+    @parts.set_players(pitch, @outranks_parts(pitch) or is_sustained)
+  }
+}
+
 fn Voices.update_bends(edit self) {
   claim same_pitches(@sounds.notes, old @sounds.notes)
   claim every pitch: Pitch { @endings(pitch) == (old self).endings(pitch) }
@@ -373,11 +431,15 @@ fn Voices.update_bends(edit self) {
     every why: Ending { @ended(pitch, why) == (old self).ended(pitch, why) }
   }
 
-  for at in 0..@sounds.notes.size {
-    pitch = @sounds.notes[at].pitch
-    total = @holds.sum(hold => if hold.pitch == pitch { hold.bend } else { 0 })
-    @sounds.bend(at, total.clamp(-@bend_range, @bend_range))
-  }
+  for at in 0..@sounds.notes.size { @update_bend(at) }
+}
+
+// The bends of a note's holders add up, so the pitch doesn't flicker between two moving fingers,
+// and a note that no finger holds is back in tune.
+fn Voices.update_bend(edit self, at: Size) {
+  pitch = @sounds.notes[at].pitch
+  total = @holds.sum(hold => if hold.pitch == pitch { hold.bend } else { 0 })
+  @sounds.bend(at, total.clamp(-@bend_range, @bend_range))
 }
 
 // The claims above are written in terms of these definitions.
@@ -442,17 +504,18 @@ pub spec fn Voices.has_one_pitch_each(self) -> Bool {
   }
 }
 
-// Something that the player can undo keeps each note.
+// Something that the player or the program can undo keeps each note.
 pub spec fn Voices.has_no_stuck_note(self) -> Bool {
   (if @latch == :off { @latched.is_empty() }) and every note in @sounds.notes {
     (any hold in @holds { hold.pitch == note.pitch })
       or @latched.has(note.pitch)
+      or @parts.has(note.pitch)
       or @is_sustain_down
       or (@caught is some(pitches) and pitches.has(note.pitch))
   }
 }
 
-// No voice is free, or kept only by a pedal or the latch.
+// No voice is free, or kept only by a pedal, a part or the latch.
 pub spec fn Voices.is_full_of_held_notes(self) -> Bool {
   @sounds.notes.size == @sounds.limit and every note in @sounds.notes {
     any hold in @holds { hold.pitch == note.pitch }

@@ -23,6 +23,7 @@ table shade(highlight: Highlight, is_black: Bool) -> Str {
   :held_elsewhere | _     => "."
   :latched        | _     => "="
   :sustained      | _     => "~"
+  :guided         | _     => "?"
 }
 
 // Draws each character as the key that's under it, with a line at a white key's left edge.

@@ -1,4 +1,4 @@
-import touchkeys { Keyboard, Layout, Options, Point }
+import touchkeys { Keyboard, Layout, NoteEvent, Options, Point }
 
 // Eight white keys, from middle C to the C above.
 pub fn piano(options: Options = Options {}) -> Keyboard {
@@ -13,3 +13,8 @@ pub const on_d = front(1.5)
 pub const on_e = front(2.5)
 pub const on_g = front(4.5)
 pub const on_high_c = front(7.5)
+
+pub fn tap(edit keyboard: Keyboard, point: Point, finger: Int = 9) -> List<NoteEvent> {
+  landing = keyboard.touch_down(finger, point).notes
+  landing + keyboard.touch_up(finger).notes
+}

@@ -1,10 +1,5 @@
 import touchkeys { Keyboard, Latch, NoteEvent, Options, Point, Yielding }
-import ./helpers { on_c, on_d, on_e, on_g, piano }
-
-fn tap(edit keyboard: Keyboard, point: Point) -> List<NoteEvent> {
-  landing = keyboard.touch_down(9, point).notes
-  landing + keyboard.touch_up(9).notes
-}
+import ./helpers { on_c, on_d, on_e, on_g, piano, tap }
 
 test "one tap turns a note on, and the next turns it off" {
   var keyboard = piano()

@@ -1,0 +1,77 @@
+import touchkeys { Changes, Options, Yielding }
+import ./helpers { on_c, on_d, on_e, on_g, piano, tap }
+
+test "a part plays exact pitches, with or without a key, and only it can stop them" {
+  var keyboard = piano()
+  _ = keyboard.set_octave(1)
+  expect keyboard.start_part_note(1, 72, 80).notes == [:start(72, 80)]
+  expect keyboard.highlights[0] == :guided
+  expect keyboard.start_part_note(1, 36) == Changes { notes: [:start(36, 100)] }
+  expect keyboard.set_octave(0).notes == []
+  expect keyboard.highlights[0] == :off and keyboard.highlights[12] == :guided
+  expect keyboard.touch_up(1) == Changes {}
+  expect keyboard.stop_part_note(2, 72) == Changes {}
+  expect keyboard.stop_part(1).notes == [:end(72, :released), :end(36, :released)]
+}
+
+test "the sustain pedal keeps a part's note only while it's the player's too" {
+  var keyboard = piano()
+  _ = keyboard.set_sustain(true)
+  expect keyboard.start_part_note(1, 60).notes == [:start(60, 100)]
+  expect keyboard.stop_part_note(1, 60).notes == [:end(60, :released)]
+
+  expect tap(edit keyboard, on_e) == [:start(64, 100)]
+  expect keyboard.highlights[4] == :sustained
+  expect keyboard.start_part_note(1, 64, 50).notes == [:end(64, :restruck), :start(64, 50)]
+  expect keyboard.highlights[4] == :guided
+  expect keyboard.stop_part_note(1, 64).notes == []
+  expect keyboard.highlights[4] == :sustained
+
+  expect keyboard.start_part_note(1, 64).notes == [:end(64, :restruck), :start(64, 100)]
+  expect keyboard.highlights[4] == :guided
+  expect keyboard.set_sustain(false) == Changes {}
+  expect keyboard.set_sustain(true) == Changes {}
+  expect keyboard.stop_part_note(1, 64).notes == [:end(64, :released)]
+}
+
+test "a part neither latches a note nor begins a chord" {
+  var keyboard = piano()
+  _ = keyboard.set_latch(:chord)
+  expect keyboard.start_part_note(1, 48).notes == [:start(48, 100)]
+  expect tap(edit keyboard, on_c) == [:start(60, 100)]
+  expect keyboard.highlights[0] == :latched
+  expect keyboard.start_part_note(1, 67).notes == [:start(67, 100)]
+  expect keyboard.stop_part_note(1, 67).notes == [:end(67, :released)]
+  expect keyboard.start_part_note(1, 60) == Changes {}
+  expect keyboard.highlights[0] == :latched
+  expect keyboard.touch_down(1, on_d).notes == [:start(62, 100)]
+  expect keyboard.highlights[0] == :guided
+  expect keyboard.stop_part(1).notes == [:end(48, :released), :end(60, :released)]
+}
+
+test "a part's note gives way after the pedal's and before a finger's, for good" {
+  var keyboard = piano(Options { max_notes: 3 })
+  _ = keyboard.set_sustain(true)
+  expect keyboard.touch_down(1, on_c).notes == [:start(60, 100)]
+  expect keyboard.start_part_note(1, 64).notes == [:start(64, 100)]
+  expect tap(edit keyboard, on_g, finger: 2) == [:start(67, 100)]
+  expect keyboard.start_part_note(1, 69).notes == [:end(67, :yielded), :start(69, 100)]
+  expect keyboard.start_part_note(2, 71).notes == [:end(64, :yielded), :start(71, 100)]
+  expect keyboard.touch_down(2, on_d).notes == [:end(69, :yielded), :start(62, 100)]
+  expect keyboard.stop_part(1) == Changes {}
+  expect keyboard.release_all().notes
+    == [:end(60, :released), :end(71, :released), :end(62, :released)]
+  expect keyboard.stop_part_note(2, 71) == Changes {}
+}
+
+test "a part takes no voice from a held or latched note, and doesn't wait for one" {
+  var keyboard = piano(Options { max_notes: 2, resumes: true })
+  _ = keyboard.set_latch(:toggle)
+  expect tap(edit keyboard, on_c, finger: 1) == [:start(60, 100)]
+  expect keyboard.touch_down(1, on_d).notes == [:start(62, 100)]
+  expect keyboard.start_part_note(1, 67) == Changes {}
+  expect keyboard.set_latch(:off).notes == [:end(60, :released)]
+  expect keyboard.touch_down(2, on_g).notes == [:start(67, 100)]
+  expect keyboard.highlights[7] == :pressed
+  expect keyboard.touch_up(2).notes == [:end(67, :released)]
+}
