@@ -17,6 +17,8 @@ pub type Highlight =
   | sustained
   // A part holds its note, which the player neither holds nor has latched.
   | guided
+  // The key is down, and a part holds its note too.
+  | matched
 
 // A key is named by its position in the layout.
 pub data KeyHighlight { key: Size, highlight: Highlight }
@@ -53,9 +55,17 @@ pub fn highlights_for(pitches: [Pitch?], voices: Voices) -> List<Highlight> {
       highlight == look_under(voices.holds[..at], voices, key, pitches[key])
     }
 
-    // One key can be down for two pitches after an octave shift. It's pressed if either sounds.
+    // One key can be down for two pitches after an octave shift. It's matched if a part holds
+    // either, and pressed if either sounds.
+    is_matched = voices.parts.has(hold.pitch) or by_key[hold.key] == :matched
     is_sounding = by_pitch[hold.pitch] != :off or by_key[hold.key] == :pressed
-    by_key[hold.key] = if is_sounding { :pressed } else { :silenced }
+    by_key[hold.key] = if is_matched {
+      :matched
+    } else if is_sounding {
+      :pressed
+    } else {
+      :silenced
+    }
   }
 
   by_key
@@ -81,6 +91,7 @@ pub spec fn key_look(voices: Voices, key: Int, pitch: Pitch?) -> Highlight {
 }
 
 spec fn look_under(holds: [Hold], voices: Voices, key: Int, pitch: Pitch?) -> Highlight {
+  if any hold in holds { hold.key == key and voices.parts.has(hold.pitch) } { return :matched }
   if any hold in holds { hold.key == key and voices.is_sounding(hold.pitch) } { return :pressed }
   if any hold in holds { hold.key == key } { return :silenced }
   if pitch is some(own) and voices.is_sounding(own) { note_look(voices, own) } else { :off }

@@ -24,6 +24,7 @@ table shade(highlight: Highlight, is_black: Bool) -> Str {
   :latched        | _     => "="
   :sustained      | _     => "~"
   :guided         | _     => "?"
+  :matched        | _     => "*"
 }
 
 // Draws each character as the key that's under it, with a line at a white key's left edge.

@@ -75,3 +75,93 @@ test "a part takes no voice from a held or latched note, and doesn't wait for on
   expect keyboard.highlights[7] == :pressed
   expect keyboard.touch_up(2).notes == [:end(67, :released)]
 }
+
+test "parts and a finger share a note, which lasts until none of them keeps it" {
+  var keyboard = piano()
+  expect keyboard.start_part_note(1, 64, 60).notes == [:start(64, 60)]
+  expect keyboard.highlights[4] == :guided
+  expect keyboard.touch_down(1, on_e, 110).notes == [:end(64, :restruck), :start(64, 110)]
+  expect keyboard.highlights[4] == :matched
+  expect keyboard.start_part_note(2, 64) == Changes {}
+  expect keyboard.stop_part_note(1, 64) == Changes {}
+  expect keyboard.stop_part_note(2, 64).notes == [] and keyboard.highlights[4] == :pressed
+  expect keyboard.start_part_note(1, 64).notes == [] and keyboard.highlights[4] == :matched
+  expect keyboard.touch_up(1).notes == [] and keyboard.highlights[4] == :guided
+  expect keyboard.start_part_note(1, 64, 70).notes == [:end(64, :restruck), :start(64, 70)]
+  expect keyboard.stop_part_note(1, 64).notes == [:end(64, :released)]
+  expect keyboard.highlights[4] == :off
+}
+
+test "a waiting note takes its voice back from a part" {
+  var keyboard = piano(Options { max_notes: 1, resumes: true })
+  expect keyboard.touch_down(1, on_c).notes == [:start(60, 100)]
+  expect keyboard.touch_down(2, on_e).notes == [:end(60, :yielded), :start(64, 100)]
+  expect keyboard.start_part_note(1, 64).notes == [] and keyboard.highlights[4] == :matched
+  expect keyboard.touch_up(2).notes == [:end(64, :yielded), :start(60, 100)]
+  expect keyboard.highlights[4] == :off and keyboard.highlights[0] == :pressed
+  expect keyboard.touch_up(1).notes == [:end(60, :released)]
+}
+
+test "a part that starts a silenced key's pitch gives the note back to the player" {
+  var keyboard = piano(Options { max_notes: 1 })
+  expect keyboard.touch_down(1, on_c).notes == [:start(60, 100)]
+  expect keyboard.touch_down(2, on_e).notes == [:end(60, :yielded), :start(64, 100)]
+  expect keyboard.start_part_note(1, 60) == Changes {}
+  expect keyboard.touch_up(2).notes == [:end(64, :released)]
+  expect keyboard.highlights[0] == :silenced
+  expect keyboard.start_part_note(1, 60, 40).notes == [:start(60, 40)]
+  expect keyboard.highlights[0] == :matched
+  expect keyboard.stop_part_note(1, 60).notes == [] and keyboard.highlights[0] == :pressed
+  expect keyboard.touch_up(1).notes == [:end(60, :released)]
+}
+
+test "a note that a part gives back takes its finger's bend, until it's left to the part" {
+  var keyboard = piano(Options { max_notes: 1, drag: :bend(cents_per_key: 100, max_cents: 200) })
+  _ = keyboard.touch_down(1, on_c)
+  _ = keyboard.touch_move(1, on_d)
+  _ = tap(edit keyboard, on_e)
+  expect keyboard.start_part_note(1, 60).notes == [:start(60, 100), :bend(60, 100)]
+  expect keyboard.start_part_note(2, 60) == Changes {}
+  expect keyboard.touch_up(1).notes == [:bend(60, 0)]
+}
+
+test "a key that's down for two pitches is matched if a part holds either" {
+  var keyboard = piano()
+  _ = keyboard.touch_down(1, on_c)
+  _ = keyboard.set_octave(1)
+  _ = keyboard.key_down("KeyA")
+  _ = keyboard.set_octave(2)
+  expect keyboard.start_part_note(1, 84).highlights == []
+  _ = keyboard.start_part_note(1, each(60, 72))
+  expect keyboard.highlights[0] == :matched
+}
+
+test "a tap toggles a part's note on by striking it, and off without" {
+  var keyboard = piano()
+  _ = keyboard.set_latch(:toggle)
+  _ = keyboard.start_part_note(1, 60)
+  expect tap(edit keyboard, on_c) == [:end(60, :restruck), :start(60, 100)]
+  expect keyboard.highlights[0] == :latched
+  expect tap(edit keyboard, on_c) == [] and keyboard.highlights[0] == :guided
+  expect keyboard.stop_part(1).notes == [:end(60, :released)]
+}
+
+test "the sostenuto pedal doesn't keep a part's note on a pitch whose caught note gave way" {
+  var keyboard = piano(Options { max_notes: 1 })
+  _ = keyboard.touch_down(1, on_c)
+  _ = keyboard.set_sostenuto(true)
+  _ = keyboard.touch_up(1)
+  expect keyboard.start_part_note(1, 64).notes == [:end(60, :yielded), :start(64, 100)]
+  expect keyboard.start_part_note(1, 60).notes == [:end(64, :yielded), :start(60, 100)]
+  expect keyboard.stop_part(1).notes == [:end(60, :released)]
+}
+
+test "any two numbers name two parts, and a note that's struck again ends as the newest" {
+  (first, second) = each((0, -1), (Int.min_value(), Int.max_value()))
+  var keyboard = piano()
+  _ = keyboard.start_part_note(first, 0)
+  _ = keyboard.start_part_note(first, 127)
+  expect keyboard.start_part_note(second, 0).notes == [:end(0, :restruck), :start(0, 100)]
+  expect keyboard.stop_part(second) == Changes {}
+  expect keyboard.stop_part(first).notes == [:end(127, :released), :end(0, :released)]
+}
