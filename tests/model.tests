@@ -7,6 +7,7 @@ import ./boards { Board, Shape, Spot, cells_per_key }
 
 type Letter = Int where 0 <= it < 6
 type Finger = Int where 0 <= it < 4
+type Part = Int where -1 <= it <= 1
 type Shift = Int where -1 <= it <= 1
 type Limit = Int where 1 <= it <= 4
 
@@ -41,6 +42,13 @@ type Cells = Int where -15 <= it <= 15
 // Where a finger goes: to some part of the board, or a little way from where it last was.
 type Aim = anywhere(Twentieths, Twentieths) | nearby(Cells, Cells)
 
+// A part plays the pitch of a computer key in some octave, so it often meets the player.
+data Tone { letter: Letter, shift: Shift }
+
+fn Tone.pitch(self, board: Board) -> Int {
+  min(board.pitches[board.letters[@letter].1] + 12 * @shift, 127)
+}
+
 type Step =
   | down(Finger, Aim, Velocity)
   | move(Finger, Aim)
@@ -53,6 +61,9 @@ type Step =
   | latch(Latch)
   | octave(Shift)
   | release_all
+  | start_part_note(Part, Tone, Velocity)
+  | stop_part_note(Part, Tone)
+  | stop_part(Part)
 
 // Where each finger is, whether or not it's down.
 type Hand = [Spot; 4]
@@ -78,6 +89,10 @@ fn play(edit keyboard: Keyboard, step: Step, hand: Hand, board: Board) -> Change
     :latch(latch) => keyboard.set_latch(latch)
     :octave(shift) => keyboard.set_octave(shift)
     :release_all => keyboard.release_all()
+    :start_part_note(part, tone, velocity) =>
+      keyboard.start_part_note(part, tone.pitch(board), velocity)
+    :stop_part_note(part, tone) => keyboard.stop_part_note(part, tone.pitch(board))
+    :stop_part(part) => keyboard.stop_part(part)
   }
 }
 
@@ -122,7 +137,13 @@ data Press {
   bend: Int = 0,
 }
 
-data Voice { pitch: Int, velocity: Int, is_latched: Bool = false }
+data Voice {
+  pitch: Int,
+  velocity: Int,
+  is_latched: Bool = false,
+  is_players: Bool = false,
+  parts: List<Int> = [],
+}
 
 data Model {
   setup: Setup,
@@ -149,14 +170,23 @@ fn Model.fingers_on(self, pitch: Int) -> Int { @presses.count(press => press.pit
 fn Model.sounds(self, pitch: Int) -> Bool { @voices.any(voice => voice.pitch == pitch) }
 
 fn Model.importance(self, voice: Voice) -> Int {
-  if @fingers_on(voice.pitch) > 0 { return 3 }
-  if voice.is_latched { return 2 }
+  if @fingers_on(voice.pitch) > 0 { return 4 }
+  if voice.is_latched { return 3 }
+  if not voice.parts.is_empty() { return 2 }
+  if not voice.is_players { return 0 }
   if @sustain or (@sostenuto and @caught.has(voice.pitch)) { 1 } else { 0 }
 }
 
 fn Model.end(edit self, pitch: Int, why: Ending) {
   @voices.retain(voice => voice.pitch != pitch)
   @ended.push((pitch, why))
+}
+
+// A note is the player's just if it would sound without its parts.
+fn Model.mark_players_notes(edit self) {
+  @voices = @voices.map(voice => {
+    Voice { ..voice, is_players: @importance(Voice { ..voice, parts: [] }) > 0 }
+  })
 }
 
 fn Model.drop_unkept(edit self) {
@@ -184,7 +214,7 @@ fn Model.settle(edit self) {
   @drop_unkept()
   if not @setup.resumes { return }
   for press in @presses.reversed() {
-    has_room = @voices.count(voice => @importance(voice) == 3) < @setup.limit
+    has_room = @voices.count(voice => @importance(voice) == 4) < @setup.limit
     if press.pitch >= 0 and not @sounds(press.pitch) and has_room {
       @sound(Voice { pitch: press.pitch, velocity: press.velocity })
     }
@@ -205,8 +235,24 @@ fn Model.land(edit self, who: Int, key: Int?, velocity: Int, in_tune_at: Int? = 
 
   is_latched = @voices.any(voice => voice.pitch == pitch and voice.is_latched)
   if @sounds(pitch) and (is_shared or (is_latched and @latch == :toggle)) { return }
+  @strike(pitch, velocity)
+}
+
+fn Model.strike(edit self, pitch: Int, velocity: Int) {
+  voice = @voices.first_where(each => each.pitch == pitch) else Voice { pitch, velocity }
   if @sounds(pitch) { @end(pitch, :restruck) }
-  @sound(Voice { pitch, velocity, is_latched })
+  @sound(Voice { ..voice, velocity })
+}
+
+fn Model.play_part(edit self, part: Int, pitch: Int, velocity: Int) {
+  protected = @voices.filter(voice => @importance(voice) > 2)
+  if protected.size < @setup.limit and protected.all(voice => voice.pitch != pitch) {
+    @strike(pitch, velocity)
+  }
+
+  for edit voice in @voices {
+    if voice.pitch == pitch { voice.parts.push(part) }
+  }
 }
 
 fn Model.leave(edit self, who: Int, latches: Bool) {
@@ -282,11 +328,17 @@ fn Model.play(edit self, step: Step, hand: Hand) {
       @presses = []
       @sustain = false
       @sostenuto = false
-      for edit voice in @voices { voice.is_latched = false }
+      @voices = @voices.map(voice => Voice { ..voice, is_latched: false, parts: [] })
     }
+    :start_part_note(part, tone, velocity) => @play_part(part, tone.pitch(@board), velocity)
+    :stop_part_note(part, tone) => for edit voice in @voices {
+      if voice.pitch == tone.pitch(@board) { voice.parts.retain(each => each != part) }
+    }
+    :stop_part(part) => for edit voice in @voices { voice.parts.retain(each => each != part) }
   }
 
   @settle()
+  @mark_players_notes()
 }
 
 fn Model.heard(self) -> List<Heard> {
@@ -298,10 +350,12 @@ fn Model.heard(self) -> List<Heard> {
 
 fn Model.look(self, key: Int) -> Highlight {
   here = @presses.filter(press => press.key == key and press.pitch >= 0)
-  if here.any(press => @sounds(press.pitch)) { return :pressed }
+  heard = @voices.filter(each => here.any(press => press.pitch == each.pitch))
+  if heard.any(each => not each.parts.is_empty()) { return :matched }
+  if not heard.is_empty() { return :pressed }
   if not here.is_empty() { return :silenced }
   voice = @voices.first_where(each => each.pitch == @pitch_at(key)) else return :off
-  [Highlight.off, :sustained, :latched, :held_elsewhere][@importance(voice)]
+  [Highlight.off, :sustained, :guided, :latched, :held_elsewhere][@importance(voice)]
 }
 
 fn started(changes: Changes) -> List<Int> {
@@ -336,6 +390,7 @@ fn compare(setup: Setup, steps: [Step]) {
     model.play(step, hand)
     expect started(changes) == model.started
     expect ended(changes).sorted_by(end => end.0) == model.ended.sorted_by(end => end.0)
+    if step is :stop_part(_) | :release_all { expect ended(changes) == model.ended }
     expect listener.notes == model.heard()
     for key, highlight in listener.keys { expect highlight == model.look(key) }
 
@@ -352,6 +407,7 @@ fn compare(setup: Setup, steps: [Step]) {
   // Lifting everything, one input at a time, has to leave silence.
   endings: List<Step> = List.filled_by(4, finger => Step.up(finger))
     + List.filled_by(6, letter => Step.key_up(letter))
+    + List.filled_by(3, part => Step.stop_part(part - 1))
     + [Step.sustain(false), Step.sostenuto(false), Step.latch(:off)]
   for step in endings {
     listener.hear(play(edit keyboard, step, hand, board), setup.limit)
@@ -395,4 +451,23 @@ fn random_step(edit rng: random.Rng) -> Step {
 test "a long session sounds and looks as the model says" (setup: Setup, seed: Int) {
   var rng = random.new(seed)
   compare(setup, List.filled_by(300, _ => random_step(edit rng)))
+}
+
+fn random_part_step(edit rng: random.Rng) -> Step {
+  part = Part(rng.below(3) - 1)
+  tone = Tone { letter: rng.below(6), shift: if rng.below(2) == 0 { 0 } else { rng.below(3) - 1 } }
+  match rng.below(6) {
+    0..=2 => :start_part_note(part, tone, 98 + rng.below(4))
+    3 | 4 => :stop_part_note(part, tone)
+    else => :stop_part(part)
+  }
+}
+
+test "a long lesson sounds and looks as the model says" (setup: Setup, seed: Int) {
+  var rng = random.new(seed)
+  steps = List.filled_by(400, _ => {
+    if rng.below(3) == 0 { random_part_step(edit rng) } else { random_step(edit rng) }
+  })
+
+  compare(setup, steps)
 }
