@@ -1,5 +1,5 @@
-// Plays a short performance on a piano with three voices. After each input it prints what a
-// synthesizer would be told, and draws the keys.
+// Plays a short performance on a piano with three voices, and then a lesson. After each input it
+// prints what a synthesizer would be told, and draws the keys.
 
 import touchkeys { Changes, Highlight, Keyboard, Layout, NoteEvent, Options, Point, pitch_name }
 
@@ -54,7 +54,7 @@ fn show(title: Str, changes: Changes, keyboard: Keyboard) {
 // A real program would divide a pointer's position by the size of the keyboard on its screen.
 fn at_pixel(x: F64, y: F64) -> Point { Point { x: x / 800.0, y: y / 200.0 } }
 
-fn main() {
+fn perform() {
   options = Options { max_notes: 3, drag: :slide(vibrato: 30) }
   var piano = Keyboard.new(Layout.piano(60, 72), options)
 
@@ -72,4 +72,27 @@ fn main() {
   show("The second finger lifts.", piano.touch_up(2), piano)
   show("The octave shifts up.", piano.set_octave(1), piano)
   show("The window loses the focus.", piano.release_all(), piano)
+}
+
+// The lesson plays E and then D over a bass note, and the pupil follows.
+fn teach() {
+  tune = 1
+  bass = 2
+  var piano = Keyboard.new(Layout.piano(60, 72))
+
+  Console.print("? guided by the lesson   * matched by the pupil\n")
+  show("A lesson starts a bass note, below the keys.", piano.start_part_note(bass, 48, 60), piano)
+  show("Its tune begins on E.", piano.start_part_note(tune, 64, 80), piano)
+  show("The pupil finds it.", piano.touch_down(1, at_pixel(250.0, 170.0)), piano)
+  show("The tune leaves E, which the pupil still holds.", piano.stop_part_note(tune, 64), piano)
+  show("It goes on to D.", piano.start_part_note(tune, 62, 80), piano)
+  show("The pupil slides after it.", piano.touch_move(1, at_pixel(150.0, 170.0)), piano)
+  show("The pupil lifts early.", piano.touch_up(1), piano)
+  show("The tune stops.", piano.stop_part(tune), piano)
+  show("So does the bass.", piano.stop_part(bass), piano)
+}
+
+fn main() {
+  perform()
+  teach()
 }

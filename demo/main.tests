@@ -1,6 +1,6 @@
 import system { FakeLog, FakeStdout }
 
-test "the demo plays its performance, and ends every note" {
+test "the demo plays its performance and its lesson, and ends every note" {
   var stdout = FakeStdout.new()
   code = with Console = edit stdout, Log = FakeLog.new() { main() }
   expect code == 0
@@ -18,5 +18,20 @@ test "the demo plays its performance, and ends every note" {
     "end D4 (released)",
     "end A4 (released)",
     "end C5 (released)",
+    // The lesson begins here.
+    "start C3 at velocity 60",
+    "start E4 at velocity 80",
+    "end E4 (restruck)",
+    "start E4 at velocity 100",
+    "start D4 at velocity 80",
+    "end D4 (restruck)",
+    "end E4 (released)",
+    "start D4 at velocity 100",
+    "end D4 (released)",
+    "end C3 (released)",
   ]
+
+  // D is guided while the pupil still presses E, and is then matched.
+  expect printed.contains("|?????????|ooooooooo|")
+  expect printed.contains("\n  |         |*********|         |")
 }
