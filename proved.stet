@@ -18,6 +18,9 @@ pub type Input =
   | latch(Latch)
   | octave(Octave)
   | release_all
+  | start_part_note(Int, Pitch, Velocity)
+  | stop_part_note(Int, Pitch)
+  | stop_part(Int)
 
 // Whatever is played, a synthesizer hears each note that starts end exactly once, and never has
 // more notes than the limit.
@@ -85,12 +88,16 @@ fn respond(edit keyboard: Keyboard, input: Input) -> Changes {
     :latch(latch) => keyboard.set_latch(latch)
     :octave(octave) => keyboard.set_octave(octave)
     :release_all => keyboard.release_all()
+    :start_part_note(part, pitch, velocity) => keyboard.start_part_note(part, pitch, velocity)
+    :stop_part_note(part, pitch) => keyboard.stop_part_note(part, pitch)
+    :stop_part(part) => keyboard.stop_part(part)
   }
 }
 
-// With both pedals up and the latch off, the only notes that haven't ended are those that are held.
+// With both pedals up and the latch off, the only notes that haven't ended are those that the
+// player or a part holds.
 pub proof fn no_note_is_stuck(keyboard: Keyboard, pitch: Pitch) {
-  require keyboard.is_at_rest() and not keyboard.is_held(pitch)
+  require keyboard.is_at_rest() and not keyboard.is_held(pitch) and not keyboard.is_in_a_part(pitch)
   require not keyboard.is_sustain_down() and not keyboard.is_sostenuto_down()
   require keyboard.latch() == :off
 
@@ -106,6 +113,6 @@ pub proof fn lights_are_true(keyboard: Keyboard, key: Size) {
   spec own_note_sounds = any note in keyboard.notes() { note.pitch == keyboard.pitch_of(key) }
 
   claim if own_note_sounds { look != :off }
-  claim if look is :held_elsewhere | :latched | :sustained { own_note_sounds }
+  claim if look is :held_elsewhere | :latched | :guided | :sustained { own_note_sounds }
   claim if keyboard.notes().is_empty() { look is :off | :silenced }
 }

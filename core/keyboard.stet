@@ -367,7 +367,7 @@ fn Keyboard.hold(edit self, holder: Holder, place: Size?, velocity: Velocity) {
       and not (old @voices).holds.is_empty()
       and not (old @voices).has_holder(holder) {
     (if (old @voices).sounds.is_full() { @voices.sounds.is_full() })
-      and if (old @voices).has_no_pedal_note() { @voices.has_no_pedal_note() }
+      and if (old @voices).has_no_pedal_or_part_note() { @voices.has_no_pedal_or_part_note() }
   }
 
   if place is some(key) and @pitch_of(key) is some(pitch) {
@@ -396,9 +396,8 @@ pub spec fn Keyboard.reported(self) -> [NoteEvent] { @voices.sounds.sent }
 pub spec fn Keyboard.is_at_rest(self) -> Bool {
   @voices.sounds.unsent.is_empty()
     and @voices.sounds.limit == @options.max_notes
-    and @voices.has_no_stuck_note()
+    and @voices.is_settled()
     and @voices.has_one_pitch_each()
-    and @voices.sounds_latched_notes()
     and @shows_what_sounds()
     and every hold in @voices.holds {
       if hold.holder is :finger(finger) { @key_under(finger) == hold.key }
@@ -465,6 +464,8 @@ spec fn Keyboard.is_on_key_at(self, finger: Int, point: Point) -> Bool {
 pub spec fn Keyboard.is_held(self, pitch: Int) -> Bool {
   any hold in @voices.holds { hold.pitch == pitch }
 }
+
+pub spec fn Keyboard.is_in_a_part(self, pitch: Pitch) -> Bool { @voices.parts.has(pitch) }
 
 // The holds of every other finger and computer key.
 spec fn Keyboard.others(self, holder: Holder) -> [Hold] {

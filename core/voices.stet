@@ -50,15 +50,11 @@ pub type Voices {
   claim every method except [take_events] { @sounds.sent == old @sounds.sent }
   claim every method { @sounds.limit == old @sounds.limit }
   claim every pub method {
-    if (old self).has_no_stuck_note() { @has_no_stuck_note() }
+    if (old self).is_settled() { @is_settled() }
   }
 
   claim every pub method {
     if (old self).has_one_pitch_each() { @has_one_pitch_each() }
-  }
-
-  claim every pub method {
-    if (old self).sounds_latched_notes() { @sounds_latched_notes() }
   }
 
 pub fn Voices.new(
@@ -67,7 +63,7 @@ pub fn Voices.new(
   resumes: Bool = false,
   bend_range: BendRange = 0,
 ) -> Voices {
-  claim result.has_no_stuck_note()
+  claim result.is_settled()
 
   Voices { sounds: Sounds.new(limit), yielding, resumes, bend_range }
 }
@@ -112,7 +108,7 @@ pub fn Voices.press(edit self, hold: Hold) {
   spec is_one_more = not (old @holds).is_empty() and not (old self).has_holder(hold.holder)
   claim if is_one_more and (old self).has_no_stuck_note() {
     (if (old @sounds).is_full() { @sounds.is_full() })
-      and if (old self).has_no_pedal_note() { @has_no_pedal_note() }
+      and if (old self).has_no_pedal_or_part_note() { @has_no_pedal_or_part_note() }
   }
 
   @end_to_strike_again(hold.pitch)
@@ -181,8 +177,8 @@ pub fn Voices.release(edit self, holder: Holder) {
   }
 
   claim @yields_grew(old self)
-  claim if (old self).has_no_pedal_note() and not (old self).has_holder(holder) {
-    @has_no_pedal_note()
+  claim if (old self).has_no_pedal_or_part_note() and not (old self).has_holder(holder) {
+    @has_no_pedal_or_part_note()
   }
 
   claim every pitch: Pitch {
@@ -242,8 +238,17 @@ pub fn Voices.start_part_note(edit self, part: Int, pitch: Pitch, velocity: Velo
   }
 
   @parts.add(part, pitch, is_players)
+  prove if (old self).is_settled() { @knows_players_notes() }
   if @sounds.has(pitch) { return }
+  prove @has_room_for_part()
+  prove if (old self).is_settled() {
+    every other: Pitch {
+      if other != pitch and (@is_latched(other) or @parts.has(other)) { @is_sounding(other) }
+    }
+  }
+
   @start(pitch, velocity)
+  prove if (old self).is_settled() { @is_settled() }
 
   // A finger whose note was silenced may be bending this pitch.
   @update_bend(@sounds.notes.size - 1)
@@ -259,7 +264,11 @@ pub fn Voices.stop_part_note(edit self, part: Int, pitch: Pitch) {
 }
 
 pub fn Voices.stop_part(edit self, part: Int) {
-  for note in copy @sounds.notes { @stop_part_note(part, note.pitch) }
+  for note in copy @sounds.notes {
+    invariant if (old self).is_settled() { @is_settled() }
+
+    @stop_part_note(part, note.pitch)
+  }
 }
 
 pub fn Voices.release_all(edit self) {
@@ -298,7 +307,7 @@ fn Voices.end_to_strike_again(edit self, pitch: Pitch) {
     other == pitch or @is_sounding(other) == (old self).is_sounding(other)
   }
 
-  claim if (old self).has_no_pedal_note() { @has_no_pedal_note() }
+  claim if (old self).has_no_pedal_or_part_note() { @has_no_pedal_or_part_note() }
   claim @sounds.notes.size == (old @sounds).notes.size
     or (@sounds.notes.size == (old @sounds).notes.size - 1 and not @sounds.has(pitch))
   claim if (old self).has_no_stuck_note() { @has_no_stuck_note() }
@@ -312,11 +321,16 @@ fn Voices.end_to_strike_again(edit self, pitch: Pitch) {
 
 fn Voices.start(edit self, pitch: Pitch, velocity: Velocity) {
   proved require not @sounds.has(pitch)
-  claim if (old self).has_no_stuck_note() and @is_held(pitch) { @has_no_stuck_note() }
+  claim if (old self).has_no_stuck_note() and (@is_held(pitch) or (old @parts).has(pitch)) {
+    @has_no_stuck_note()
+  }
+
   claim @sounds.has(pitch)
   claim if @is_held(pitch) and (old self).is_full_of_held_notes() { @is_full_of_held_notes() }
   claim (old self).is_full_of_held_notes() or @spared_held_notes(old self)
   claim if @is_held(pitch) { @only_made_room(old self) }
+  claim @lost_only_yielded_notes(old self)
+  claim if (old self).has_room_for_part() { identical(@latched, old @latched) }
   claim @sounds.notes.size == min((old @sounds).notes.size + 1, @sounds.limit)
 
   if @sounds.is_full() {
@@ -326,8 +340,12 @@ fn Voices.start(edit self, pitch: Pitch, velocity: Velocity) {
     @parts.lose(@sounds.notes[at].pitch)
     @sounds.end(at, :yielded)
     prove every note in @sounds.notes { note.pitch != loser }
-    prove if (old self).has_no_pedal_note() { @has_no_pedal_note() }
+    prove if (old self).has_no_pedal_or_part_note() { @has_no_pedal_or_part_note() }
     prove @ended(loser, :yielded) > 0
+    prove every other: Pitch {
+      @parts.has(other) == ((old @parts).has(other) and other != loser)
+        and @parts.has_alone(other) == ((old @parts).has_alone(other) and other != loser)
+    }
   }
 
   @sounds.start(pitch, velocity)
@@ -358,7 +376,7 @@ fn Voices.least_needed(self) -> Size {
   claim result < @sounds.notes.size
   claim @is_held(@sounds.notes[result].pitch)
     == every note in @sounds.notes { @is_held(note.pitch) }
-  claim if @is_latched(@sounds.notes[result].pitch) { @has_no_pedal_note() }
+  claim @is_held_or_latched(@sounds.notes[result].pitch) == @has_no_pedal_or_part_note()
 
   var least = 0
   for at in 1..@sounds.notes.size {
@@ -398,12 +416,17 @@ fn Voices.end_unneeded(edit self) {
     if @is_latched(pitch) and (old self).is_sounding(pitch) { @is_sounding(pitch) }
   }
 
-  claim if (old self).has_no_pedal_note() { @has_no_pedal_note() }
+  claim if (old self).has_no_pedal_or_part_note() { @has_no_pedal_or_part_note() }
   claim every pitch: Pitch {
     @need(pitch) is none or @ended(pitch, :released) == (old self).ended(pitch, :released)
   }
 
-  claim if (old self).has_no_stuck_note() { identical(self, old self) }
+  claim if (old self).has_no_stuck_note() { identical(@sounds, old @sounds) }
+  claim @knows_players_notes()
+  claim every pitch: Pitch {
+    @parts.has(pitch) == (old @parts).has(pitch)
+      and if @parts.has(pitch) and (old self).is_sounding(pitch) { @is_sounding(pitch) }
+  }
 
   @update_players_notes()
 
@@ -417,7 +440,21 @@ fn Voices.end_unneeded(edit self) {
 
 // Once the player has let go of a part's note, a pedal that goes down later can't take it back.
 fn Voices.update_players_notes(edit self) {
-  for pitch in @parts.pitches() {
+  claim every pitch: Pitch { @parts.has(pitch) == (old @parts).has(pitch) }
+  claim every pitch: Pitch { @parts.has_alone(pitch) == (old self).leaves_to_parts(pitch) }
+
+  pitches = @parts.pitches()
+  for at, pitch in pitches {
+    invariant every each: Pitch { @parts.has(each) == (old @parts).has(each) }
+    invariant every each: Pitch {
+      @parts.has_alone(each)
+        == if pitches[..at].has(each) {
+          (old self).leaves_to_parts(each)
+        } else {
+          (old @parts).has_alone(each)
+        }
+    }
+
     is_sustained = @is_under_pedal(pitch) and not @parts.has_alone(pitch)
     @parts.set_players(pitch, @outranks_parts(pitch) or is_sustained)
   }
@@ -437,6 +474,8 @@ fn Voices.update_bends(edit self) {
 // The bends of a note's holders add up, so the pitch doesn't flicker between two moving fingers,
 // and a note that no finger holds is back in tune.
 fn Voices.update_bend(edit self, at: Size) {
+  claim same_pitches(@sounds.notes, old @sounds.notes)
+
   pitch = @sounds.notes[at].pitch
   total = @holds.sum(hold => if hold.pitch == pitch { hold.bend } else { 0 })
   @sounds.bend(at, total.clamp(-@bend_range, @bend_range))
@@ -464,16 +503,20 @@ spec fn Voices.is_held_or_latched(self, pitch: Pitch) -> Bool {
   @is_latched(pitch) or any hold in @holds { hold.pitch == pitch }
 }
 
-// No sounding note is kept only by a pedal.
-pub spec fn Voices.has_no_pedal_note(self) -> Bool {
+// No sounding note is kept only by pedals or parts.
+pub spec fn Voices.has_no_pedal_or_part_note(self) -> Bool {
   every note in @sounds.notes { @is_held_or_latched(note.pitch) }
 }
 
-// A pitch is latched just if it should be, unless it yielded in these events, once the pedals had
-// no note left to give.
+pub spec fn Voices.has_room_for_part(self) -> Bool {
+  @sounds.notes.size < @sounds.limit or not @has_no_pedal_or_part_note()
+}
+
+// A pitch is latched just if it should be, unless it yielded in these events, once the pedals and
+// the parts had no note left to give.
 pub spec fn Voices.latches(self, pitch: Pitch, should: Bool, events: [NoteEvent]) -> Bool {
   @is_latched(pitch) == should
-    or (should and ends_for(events, pitch, :yielded) > 0 and @has_no_pedal_note())
+    or (should and ends_for(events, pitch, :yielded) > 0 and @has_no_pedal_or_part_note())
 }
 
 // Whether a pitch should be latched once a holder has lifted.
@@ -488,13 +531,42 @@ pub spec fn Voices.is_latched_by_lift(self, holder: Holder, pitch: Pitch) -> Boo
   @is_latched(pitch)
 }
 
-pub spec fn Voices.sounds_latched_notes(self) -> Bool { @sounds_latched_notes_but(-1) }
+spec fn Voices.sounds_latched_notes(self) -> Bool { @sounds_latched_notes_but(-1) }
 
 // A latched note is silent for a moment while it's struck again.
 spec fn Voices.sounds_latched_notes_but(self, striking: Int) -> Bool {
   every pitch: Pitch {
     if @is_latched(pitch) and pitch != striking { @is_sounding(pitch) }
   }
+}
+
+// Whatever sounds is kept, and whatever the latch or a part keeps is sounding.
+pub spec fn Voices.is_settled(self) -> Bool {
+  @has_no_stuck_note()
+    and @sounds_latched_notes()
+    and @knows_players_notes()
+    and every pitch: Pitch {
+      if @parts.has(pitch) { @is_sounding(pitch) }
+    }
+}
+
+// A part's note is the player's if it's held or latched, and only while the player keeps it
+// somehow.
+spec fn Voices.knows_players_notes(self) -> Bool {
+  every pitch: Pitch {
+    if @parts.has_alone(pitch) {
+      not @is_held_or_latched(pitch)
+    } else {
+      not @parts.has(pitch) or @is_held_or_latched(pitch) or @is_kept(pitch)
+    }
+  }
+}
+
+// Whether a part holds a pitch that nothing of the player's may keep.
+spec fn Voices.leaves_to_parts(self, pitch: Pitch) -> Bool {
+  @parts.has(pitch)
+    and not @is_held_or_latched(pitch)
+    and (@parts.has_alone(pitch) or not @is_kept(pitch))
 }
 
 // No finger or computer key holds two pitches.
@@ -564,13 +636,25 @@ pub spec fn Voices.restruck_none_of(self, holds: [Hold], before: Voices) -> Bool
 spec fn Voices.only_made_room(self, before: Voices) -> Bool {
   @ended_only_for(:yielded, before)
     and @sounds.notes.size >= before.sounds.notes.size
-    and (if before.has_no_pedal_note() { @has_no_pedal_note() })
+    and (if before.has_no_pedal_or_part_note() { @has_no_pedal_or_part_note() })
     and @yields_grew(before)
     and every pitch: Pitch {
       (@sounds.is_full() or @ended(pitch, :yielded) == before.ended(pitch, :yielded))
         and @latches(pitch, before.is_latched(pitch), @sounds.unsent)
-        and if @is_latched(pitch) and before.is_sounding(pitch) { @is_sounding(pitch) }
     }
+    and @lost_only_yielded_notes(before)
+}
+
+// The parts have lost just the notes that yielded, and what they or the latch still keep sounds on.
+spec fn Voices.lost_only_yielded_notes(self, before: Voices) -> Bool {
+  every pitch: Pitch {
+    @parts.has(pitch)
+        == (before.parts.has(pitch) and @ended(pitch, :yielded) == before.ended(pitch, :yielded))
+      and @parts.has_alone(pitch) == (before.parts.has_alone(pitch) and @parts.has(pitch))
+      and if (@is_latched(pitch) or @parts.has(pitch)) and before.is_sounding(pitch) {
+        @is_sounding(pitch)
+      }
+  }
 }
 
 // A yield that was waiting to be taken still is.
