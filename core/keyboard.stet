@@ -7,7 +7,7 @@ import ./highlights {
 import ./layout { Layout, Slack }
 import ./pitch { Pitch, Velocity }
 import ./sounds { Ending, Note, NoteEvent, NoteLimit }
-import ./stream { ends, ends_for, has_only_bends, is_playable, starts }
+import ./stream { ends, ends_for, has_only_bends, is_playable, mentions, starts }
 import ./touch { Drag, Touch }
 import ./voices { Hold, Holder, Latch, Voices, Yielding }
 
@@ -319,18 +319,44 @@ pub fn Keyboard.start_part_note(
   pitch: Pitch,
   velocity: Velocity = default_velocity,
 ) -> Changes {
+  claim if (old self).is_at_rest() { @left_player_alone(old self, result.notes) }
+  spec has_voice = (old @voices).is_sounding(pitch) or (old @voices).has_room_for_part()
+  claim if has_voice { @part_holds(part, pitch) }
+  claim if (old self).is_at_rest() and not has_voice {
+    result.notes.is_empty() and identical(@voices.parts, old @voices.parts)
+  }
+
   @voices.start_part_note(part, pitch, velocity)
   @take_changes()
 }
 
 // A part lets go of a pitch, however often it has started it.
 pub fn Keyboard.stop_part_note(edit self, part: Int, pitch: Pitch) -> Changes {
+  claim if (old self).is_at_rest() { @left_player_alone(old self, result.notes) }
+  claim if (old self).is_at_rest() { @answered_stop(old self) }
+  claim every each: Pitch {
+    every other: Int {
+      @part_holds(other, each)
+        == ((old self).part_holds(other, each) and not (other == part and each == pitch))
+    }
+  }
+
   @voices.stop_part_note(part, pitch)
   @take_changes()
 }
 
 // A part lets go of all its notes. Those that nothing else keeps end, oldest first.
 pub fn Keyboard.stop_part(edit self, part: Int) -> Changes {
+  claim if (old self).is_at_rest() { @left_player_alone(old self, result.notes) }
+  claim if (old self).is_at_rest() { @answered_stop(old self) }
+  claim if (old self).is_at_rest() {
+    every pitch: Pitch {
+      every other: Int {
+        @part_holds(other, pitch) == ((old self).part_holds(other, pitch) and other != part)
+      }
+    }
+  }
+
   @voices.stop_part(part)
   @take_changes()
 }
@@ -410,7 +436,7 @@ spec fn Keyboard.is_untouched(self) -> Bool {
     and @letters_down.is_empty()
     and @voices.holds.is_empty()
     and not @is_sostenuto_down()
-    and every pitch: Pitch { not @voices.is_kept(pitch) }
+    and every pitch: Pitch { not @voices.is_kept(pitch) and not @is_in_a_part(pitch) }
 }
 
 spec fn Keyboard.shows_what_sounds(self) -> Bool {
@@ -466,6 +492,29 @@ pub spec fn Keyboard.is_held(self, pitch: Int) -> Bool {
 }
 
 pub spec fn Keyboard.is_in_a_part(self, pitch: Pitch) -> Bool { @voices.parts.has(pitch) }
+
+spec fn Keyboard.part_holds(self, part: Int, pitch: Pitch) -> Bool {
+  @voices.parts.holds(part, pitch)
+}
+
+// The holds and the latch are as they were, and these events don't start, bend or end a note that
+// was sounding, and held or latched.
+spec fn Keyboard.left_player_alone(self, before: Keyboard, events: [NoteEvent]) -> Bool {
+  @voices.holds == before.voices.holds
+    and @kept_latch(before, [], is_cleared: false)
+    and every pitch: Pitch {
+      if before.voices.is_sounding(pitch) and before.voices.is_held_or_latched(pitch) {
+        mentions(events, pitch) == 0
+      }
+    }
+}
+
+// The notes that are left are just those that were the player's, and those that a part still holds.
+spec fn Keyboard.answered_stop(self, before: Keyboard) -> Bool {
+  every pitch: Pitch {
+    @voices.is_sounding(pitch) == (before.voices.is_players(pitch) or @is_in_a_part(pitch))
+  }
+}
 
 // The holds of every other finger and computer key.
 spec fn Keyboard.others(self, holder: Holder) -> [Hold] {

@@ -5,6 +5,7 @@ import ./pitch { Pitch }
 data PartNote { parts: Set<Int> = Set(), is_players: Bool }
 
 pub type Parts { notes: Map<Pitch, PartNote> = Map() }
+  claim every _, note in @notes { not note.parts.is_empty() }
 
 pub fn Parts.new() -> Parts { Parts {} }
 
@@ -24,6 +25,21 @@ pub fn Parts.add(edit self, part: Int, pitch: Pitch, is_players: Bool) {
 }
 
 pub fn Parts.remove(edit self, part: Int, pitch: Pitch) {
+  claim every each: Pitch {
+    every other: Int {
+      @holds(other, each)
+        == ((old self).holds(other, each) and not (other == part and each == pitch))
+    }
+  }
+
+  claim every each: Pitch {
+    (if each == pitch {
+      not @has(each) or (old self).has(each)
+    } else {
+      @has(each) == (old self).has(each)
+    }) and @has_alone(each) == ((old self).has_alone(each) and @has(each))
+  }
+
   edit note = @notes.get(pitch) else return
   _ = note.parts.swap_remove(part)
   if note.parts.is_empty() { @notes.swap_remove(pitch) }
@@ -38,3 +54,14 @@ pub fn Parts.set_players(edit self, pitch: Pitch, is_players: Bool) {
 pub fn Parts.lose(edit self, pitch: Pitch) { @notes.swap_remove(pitch) }
 
 pub fn Parts.clear(edit self) { @notes.clear() }
+
+pub spec fn Parts.holds(self, part: Int, pitch: Pitch) -> Bool {
+  @notes.get(pitch) is some(note) and note.parts.has(part)
+}
+
+// So a pitch is forgotten just when its last part lets go.
+pub proof fn has_means_some_part_holds(parts: Parts, pitch: Pitch) {
+  claim parts.has(pitch) == any part: Int { parts.holds(part, pitch) }
+
+  if parts.notes.get(pitch) is some(note) { prove parts.holds(note.parts.keys()[0], pitch) }
+}

@@ -15,6 +15,13 @@ pub spec fn ends_for(events: [NoteEvent], pitch: Int, why: Ending) -> Int {
   events.count(event => event is :end(ended, reason) and ended == pitch and reason == why)
 }
 
+// How many events start, bend or end a pitch.
+pub spec fn mentions(events: [NoteEvent], pitch: Int) -> Int {
+  events.count(event => match event {
+    :start(own, _) | :bend(own, _) | :end(own, _) => own == pitch
+  })
+}
+
 pub spec fn has_only_bends(events: [NoteEvent]) -> Bool {
   every event in events { event is :bend(_, _) }
 }

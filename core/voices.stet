@@ -3,7 +3,7 @@
 import ./parts { Parts }
 import ./pitch { BendRange, Cents, Pitch, Velocity }
 import ./sounds { Ending, Note, NoteEvent, NoteLimit, Sounds }
-import ./stream { ends, ends_for, has_only_bends }
+import ./stream { ends, ends_for, has_only_bends, mentions }
 
 pub type Holder = finger(Int) | letter(Text)
 
@@ -230,6 +230,13 @@ pub fn Voices.set_latch(edit self, latch: Latch) {
 // A part joins a note that the player holds or has latched, and strikes any other again. It does
 // nothing if it would need the voice of such a note.
 pub fn Voices.start_part_note(edit self, part: Int, pitch: Pitch, velocity: Velocity) {
+  claim @left_player_alone(old self)
+  claim if (old self).is_sounding(pitch) or (old self).has_room_for_part() {
+    @parts.holds(part, pitch)
+  } else {
+    identical(self, old self)
+  }
+
   is_players = @is_held(pitch) or @is_players(pitch)
   if @sounds.find(pitch) is some(at) {
     if not @outranks_parts(pitch) { @sounds.end(at, :restruck) }
@@ -257,6 +264,17 @@ pub fn Voices.start_part_note(edit self, part: Int, pitch: Pitch, velocity: Velo
 // A note that isn't the player's ends with its last part, whatever the pedals do. No note resumes
 // in its place, since one only waits while the player holds every voice.
 pub fn Voices.stop_part_note(edit self, part: Int, pitch: Pitch) {
+  claim if (old self).is_settled() {
+    @left_player_alone(old self) and @kept_players_notes(old self)
+  }
+
+  claim every each: Pitch {
+    every other: Int {
+      @parts.holds(other, each)
+        == ((old @parts).holds(other, each) and not (other == part and each == pitch))
+    }
+  }
+
   is_players = @is_players(pitch)
   @parts.remove(part, pitch)
   if is_players or @parts.has(pitch) { return }
@@ -264,8 +282,32 @@ pub fn Voices.stop_part_note(edit self, part: Int, pitch: Pitch) {
 }
 
 pub fn Voices.stop_part(edit self, part: Int) {
-  for note in copy @sounds.notes {
+  claim if (old self).is_settled() {
+    @left_player_alone(old self) and @kept_players_notes(old self)
+  }
+
+  claim if (old self).is_settled() {
+    every pitch: Pitch {
+      every other: Int {
+        @parts.holds(other, pitch) == ((old @parts).holds(other, pitch) and other != part)
+      }
+    }
+  }
+
+  for at, note in copy @sounds.notes {
     invariant if (old self).is_settled() { @is_settled() }
+    invariant if (old self).is_settled() {
+      @left_player_alone(old self) and @kept_players_notes(old self)
+    }
+
+    invariant every pitch: Pitch {
+      every other: Int {
+        @parts.holds(other, pitch)
+          == ((old @parts).holds(other, pitch)
+            and not (other == part
+              and any seen in (old @sounds).notes[..at] { seen.pitch == pitch }))
+      }
+    }
 
     @stop_part_note(part, note.pitch)
   }
@@ -331,6 +373,7 @@ fn Voices.start(edit self, pitch: Pitch, velocity: Velocity) {
   claim if @is_held(pitch) { @only_made_room(old self) }
   claim @lost_only_yielded_notes(old self)
   claim if (old self).has_room_for_part() { identical(@latched, old @latched) }
+  claim if (old self).has_room_for_part() { @left_player_alone(old self) }
   claim @sounds.notes.size == min((old @sounds).notes.size + 1, @sounds.limit)
 
   if @sounds.is_full() {
@@ -499,7 +542,7 @@ pub spec fn Voices.is_kept(self, pitch: Pitch) -> Bool {
   @is_sustain_down or @is_caught(pitch) or @is_latched(pitch)
 }
 
-spec fn Voices.is_held_or_latched(self, pitch: Pitch) -> Bool {
+pub spec fn Voices.is_held_or_latched(self, pitch: Pitch) -> Bool {
   @is_latched(pitch) or any hold in @holds { hold.pitch == pitch }
 }
 
@@ -650,11 +693,28 @@ spec fn Voices.lost_only_yielded_notes(self, before: Voices) -> Bool {
   every pitch: Pitch {
     @parts.has(pitch)
         == (before.parts.has(pitch) and @ended(pitch, :yielded) == before.ended(pitch, :yielded))
+      and (every part: Int {
+        @parts.holds(part, pitch) == (before.parts.holds(part, pitch) and @parts.has(pitch))
+      })
       and @parts.has_alone(pitch) == (before.parts.has_alone(pitch) and @parts.has(pitch))
       and if (@is_latched(pitch) or @parts.has(pitch)) and before.is_sounding(pitch) {
         @is_sounding(pitch)
       }
   }
+}
+
+// Since an earlier state, the holds and the latch haven't changed, and nothing has happened to a
+// note that was sounding then, and held or latched.
+spec fn Voices.left_player_alone(self, before: Voices) -> Bool {
+  @holds == before.holds and identical(@latched, before.latched) and every pitch: Pitch {
+    if before.is_sounding(pitch) and before.is_held_or_latched(pitch) {
+      mentions(@sounds.unsent, pitch) == mentions(before.sounds.unsent, pitch)
+    }
+  }
+}
+
+spec fn Voices.kept_players_notes(self, before: Voices) -> Bool {
+  every pitch: Pitch { @is_players(pitch) == before.is_players(pitch) }
 }
 
 // A yield that was waiting to be taken still is.
