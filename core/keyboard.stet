@@ -5,6 +5,7 @@ import ./highlights {
   Highlight, KeyHighlight, changed_highlights, highlights_for, key_look, lists_changes,
 }
 import ./layout { Layout, Slack }
+import ./parts { has_means_some_part_holds }
 import ./pitch { Pitch, Velocity }
 import ./sounds { Ending, Note, NoteEvent, NoteLimit }
 import ./stream { ends, ends_for, has_only_bends, is_playable, mentions, starts }
@@ -64,6 +65,15 @@ pub type Keyboard {
 
   claim every pub method {
     identical(@layout, old @layout) and identical(@options, old @options)
+  }
+
+  claim every pub method {
+    if (old self).is_at_rest() { @voices.followed_players_notes(old @voices) }
+  }
+
+  // The player takes a note from a part only by making it yield.
+  claim every pub method except [start_part_note, stop_part_note, stop_part, release_all] {
+    if (old self).is_at_rest() { @kept_parts(old self) }
   }
 
   // Each control stays where the player put it.
@@ -136,6 +146,13 @@ pub fn Keyboard.touch_down(
   prove @others(:finger(finger)) == released.holds
   proof if (old self).is_at_rest() {
     reasons_last(old @voices, released, @voices, @others(:finger(finger)))
+    parts_last(old @voices, released, @voices)
+    prove every pitch: Pitch {
+      every part: Int {
+        @part_holds(part, pitch)
+          == ((old self).part_holds(part, pitch) and @voices.ended(pitch, :yielded) == 0)
+      }
+    }
   }
 
   @take_changes()
@@ -193,6 +210,10 @@ pub fn Keyboard.touch_up(edit self, finger: Int) -> Changes {
 
   _ = @touches.swap_remove(finger)
   @voices.lift(:finger(finger))
+  prove every hold in @voices.holds {
+    hold.holder != :finger(finger) and (old @voices.holds).has(hold)
+  }
+
   @take_changes()
 }
 
@@ -387,6 +408,11 @@ fn Keyboard.hold(edit self, holder: Holder, place: Size?, velocity: Velocity) {
   claim @voices.ended_with_reason(old @voices)
   claim @kept_latch(old self, @voices.sounds.unsent, @begins_chord(old @voices.holds))
   claim @voices.yields_grew(old @voices)
+  claim if (old @voices).is_settled() {
+    @voices.is_settled()
+      and @voices.kept_parts(old @voices)
+      and @voices.followed_players_notes(old @voices)
+  }
 
   // `touch_down` may have made notes yield already, and this keeps the reasons for that true.
   claim if (old @voices).has_no_stuck_note()
@@ -405,6 +431,7 @@ fn Keyboard.hold(edit self, holder: Holder, place: Size?, velocity: Velocity) {
 
 fn Keyboard.take_changes(edit self) -> Changes {
   claim result.notes == old @voices.sounds.unsent
+  claim @reported() == (old self).reported() + result.notes
   claim @shows_what_sounds()
   claim lists_changes(result.highlights, old @highlights, @highlights)
 
@@ -495,6 +522,18 @@ pub spec fn Keyboard.is_in_a_part(self, pitch: Pitch) -> Bool { @voices.parts.ha
 
 spec fn Keyboard.part_holds(self, part: Int, pitch: Pitch) -> Bool {
   @voices.parts.holds(part, pitch)
+}
+
+// The parts hold what they held, apart from the notes that have since been reported as yielding.
+spec fn Keyboard.kept_parts(self, before: Keyboard) -> Bool {
+  every pitch: Pitch {
+    every part: Int {
+      @part_holds(part, pitch)
+        == (before.part_holds(part, pitch)
+          and ends_for(@reported(), pitch, :yielded)
+            == ends_for(before.reported(), pitch, :yielded))
+    }
+  }
 }
 
 // The holds and the latch are as they were, and these events don't start, bend or end a note that
@@ -601,5 +640,27 @@ proof fn reasons_last(first: Voices, released: Voices, landed: Voices, holds: [H
     every why: Ending {
       ends_for(landed.sounds.unsent, pitch, why) == 0 or landed.bears_out(pitch, why, holds)
     }
+  }
+}
+
+// To the parts, a finger's lost lift and its landing are like one input.
+proof fn parts_last(first: Voices, released: Voices, landed: Voices) {
+  require released.kept_parts(first), landed.kept_parts(released)
+  require released.yields_grew(first), landed.yields_grew(released)
+  require released.followed_players_notes(first), landed.followed_players_notes(released)
+  require every hold in released.holds {
+    any each in landed.holds { each.pitch == hold.pitch }
+  }
+
+  require every pitch: Pitch {
+    if landed.is_kept(pitch) { released.is_kept(pitch) }
+  }
+
+  claim landed.kept_parts(first) and landed.followed_players_notes(first)
+
+  prove every pitch: Pitch {
+    if landed.parts.has(pitch) { released.parts.has(pitch) }
+  } by {
+    has_means_some_part_holds(landed.parts, pitch)
   }
 }

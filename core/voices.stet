@@ -57,6 +57,20 @@ pub type Voices {
     if (old self).has_one_pitch_each() { @has_one_pitch_each() }
   }
 
+  claim every pub method except [
+    release_all,
+    take_events,
+    start_part_note,
+    stop_part_note,
+    stop_part,
+  ] {
+    if (old self).is_settled() { @kept_parts(old self) }
+  }
+
+  claim every pub method {
+    if (old self).is_settled() { @followed_players_notes(old self) }
+  }
+
 pub fn Voices.new(
   limit: NoteLimit,
   yielding: Yielding,
@@ -247,7 +261,13 @@ pub fn Voices.start_part_note(edit self, part: Int, pitch: Pitch, velocity: Velo
   @parts.add(part, pitch, is_players)
   prove if (old self).is_settled() { @knows_players_notes() }
   if @sounds.has(pitch) { return }
-  prove @has_room_for_part()
+  prove @has_room_for_part() and @parts.holds(part, pitch)
+  prove @left_player_alone(old self)
+  prove not ((old self).is_sounding(pitch) and (old self).is_held_or_latched(pitch))
+  prove every other: Pitch {
+    other == pitch or @is_sounding(other) == (old self).is_sounding(other)
+  }
+
   prove if (old self).is_settled() {
     every other: Pitch {
       if other != pitch and (@is_latched(other) or @parts.has(other)) { @is_sounding(other) }
@@ -256,6 +276,7 @@ pub fn Voices.start_part_note(edit self, part: Int, pitch: Pitch, velocity: Velo
 
   @start(pitch, velocity)
   prove if (old self).is_settled() { @is_settled() }
+  prove @left_player_alone(old self)
 
   // A finger whose note was silenced may be bending this pitch.
   @update_bend(@sounds.notes.size - 1)
@@ -367,11 +388,16 @@ fn Voices.start(edit self, pitch: Pitch, velocity: Velocity) {
     @has_no_stuck_note()
   }
 
-  claim @sounds.has(pitch)
+  claim @sounds.has(pitch) and @sounds.notes[@sounds.notes.size - 1].pitch == pitch
   claim if @is_held(pitch) and (old self).is_full_of_held_notes() { @is_full_of_held_notes() }
   claim (old self).is_full_of_held_notes() or @spared_held_notes(old self)
   claim if @is_held(pitch) { @only_made_room(old self) }
-  claim @lost_only_yielded_notes(old self)
+  claim @lost_only_yielded_notes(old self) and @parts.has(pitch) == (old @parts).has(pitch)
+  claim every other: Pitch {
+    @ended(other, :yielded) == (old self).ended(other, :yielded)
+      or every note in (old @sounds).notes { (old self).rank(other) <= (old self).rank(note.pitch) }
+  }
+
   claim if (old self).has_room_for_part() { identical(@latched, old @latched) }
   claim if (old self).has_room_for_part() { @left_player_alone(old self) }
   claim @sounds.notes.size == min((old @sounds).notes.size + 1, @sounds.limit)
@@ -392,6 +418,7 @@ fn Voices.start(edit self, pitch: Pitch, velocity: Velocity) {
   }
 
   @sounds.start(pitch, velocity)
+  prove @lost_only_yielded_notes(old self)
 }
 
 // Starts the notes that yielded and are still held, newest first, while there are voices that no
@@ -420,9 +447,14 @@ fn Voices.least_needed(self) -> Size {
   claim @is_held(@sounds.notes[result].pitch)
     == every note in @sounds.notes { @is_held(note.pitch) }
   claim @is_held_or_latched(@sounds.notes[result].pitch) == @has_no_pedal_or_part_note()
+  claim every note in @sounds.notes { @rank(@sounds.notes[result].pitch) <= @rank(note.pitch) }
 
   var least = 0
   for at in 1..@sounds.notes.size {
+    invariant every note in @sounds.notes[..at] {
+      @rank(@sounds.notes[least].pitch) <= @rank(note.pitch)
+    }
+
     invariant if @is_held_or_latched(@sounds.notes[least].pitch) {
       every note in @sounds.notes[..at] { @is_held_or_latched(note.pitch) }
     }
@@ -466,6 +498,7 @@ fn Voices.end_unneeded(edit self) {
 
   claim if (old self).has_no_stuck_note() { identical(@sounds, old @sounds) }
   claim @knows_players_notes()
+  claim every pitch: Pitch { @parts.has_alone(pitch) == (old self).leaves_to_parts(pitch) }
   claim every pitch: Pitch {
     @parts.has(pitch) == (old @parts).has(pitch)
       and if @parts.has(pitch) and (old self).is_sounding(pitch) { @is_sounding(pitch) }
@@ -518,6 +551,10 @@ fn Voices.update_bends(edit self) {
 // and a note that no finger holds is back in tune.
 fn Voices.update_bend(edit self, at: Size) {
   claim same_pitches(@sounds.notes, old @sounds.notes)
+  claim every other: Pitch {
+    other == @sounds.notes[at].pitch
+      or mentions(@sounds.unsent, other) == mentions(old @sounds.unsent, other)
+  }
 
   pitch = @sounds.notes[at].pitch
   total = @holds.sum(hold => if hold.pitch == pitch { hold.bend } else { 0 })
@@ -544,6 +581,12 @@ pub spec fn Voices.is_kept(self, pitch: Pitch) -> Bool {
 
 pub spec fn Voices.is_held_or_latched(self, pitch: Pitch) -> Bool {
   @is_latched(pitch) or any hold in @holds { hold.pitch == pitch }
+}
+
+// Where a sounding note stands at the limit, by its strongest keeper.
+spec fn Voices.rank(self, pitch: Pitch) -> Int {
+  if any hold in @holds { hold.pitch == pitch } { return 3 }
+  if @is_latched(pitch) { 2 } else if @parts.has(pitch) { 1 } else { 0 }
 }
 
 // No sounding note is kept only by pedals or parts.
@@ -696,6 +739,7 @@ spec fn Voices.lost_only_yielded_notes(self, before: Voices) -> Bool {
       and (every part: Int {
         @parts.holds(part, pitch) == (before.parts.holds(part, pitch) and @parts.has(pitch))
       })
+      and (if @parts.has(pitch) { @is_latched(pitch) == before.is_latched(pitch) })
       and @parts.has_alone(pitch) == (before.parts.has_alone(pitch) and @parts.has(pitch))
       and if (@is_latched(pitch) or @parts.has(pitch)) and before.is_sounding(pitch) {
         @is_sounding(pitch)
@@ -715,6 +759,29 @@ spec fn Voices.left_player_alone(self, before: Voices) -> Bool {
 
 spec fn Voices.kept_players_notes(self, before: Voices) -> Bool {
   every pitch: Pitch { @is_players(pitch) == before.is_players(pitch) }
+}
+
+// The parts hold what they held in an earlier state, apart from the notes that have yielded.
+pub spec fn Voices.kept_parts(self, before: Voices) -> Bool {
+  opaque
+  every pitch: Pitch {
+    every part: Int {
+      @parts.holds(part, pitch)
+        == (before.parts.holds(part, pitch)
+          and @ended(pitch, :yielded) == before.ended(pitch, :yielded))
+    }
+  }
+}
+
+// A part's note is the player's just if it's held, or it was the player's in an earlier state and
+// a pedal or the latch keeps it.
+pub spec fn Voices.followed_players_notes(self, before: Voices) -> Bool {
+  opaque
+  every pitch: Pitch {
+    if @parts.has(pitch) {
+      @is_players(pitch) == (@is_held(pitch) or (before.is_players(pitch) and @is_kept(pitch)))
+    }
+  }
 }
 
 // A yield that was waiting to be taken still is.
