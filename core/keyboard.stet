@@ -347,6 +347,22 @@ pub fn Keyboard.start_part_note(
     result.notes.is_empty() and identical(@voices.parts, old @voices.parts)
   }
 
+  // It ends a note only to strike it again or to take its voice, and only the latter costs a part
+  // its note.
+  claim if (old self).is_at_rest() {
+    every each: Pitch {
+      ends_for(result.notes, each, :released) == 0
+        and (each == pitch or ends_for(result.notes, each, :restruck) == 0)
+        and (@voices.sounds.is_full() or ends_for(result.notes, each, :yielded) == 0)
+        and every other: Int {
+          (other == part and each == pitch)
+            or @part_holds(other, each)
+              == ((old self).part_holds(other, each)
+                and ends_for(result.notes, each, :yielded) == 0)
+        }
+    }
+  }
+
   @voices.start_part_note(part, pitch, velocity)
   @take_changes()
 }

@@ -251,6 +251,16 @@ pub fn Voices.start_part_note(edit self, part: Int, pitch: Pitch, velocity: Velo
     identical(self, old self)
   }
 
+  claim @only_struck(pitch, old self)
+  claim every each: Pitch {
+    every other: Int {
+      (other == part and each == pitch)
+        or @parts.holds(other, each)
+          == ((old @parts).holds(other, each)
+            and @ended(each, :yielded) == (old self).ended(each, :yielded))
+    }
+  }
+
   is_players = @is_held(pitch) or @is_players(pitch)
   if @sounds.find(pitch) is some(at) {
     if not @outranks_parts(pitch) { @sounds.end(at, :restruck) }
@@ -260,6 +270,14 @@ pub fn Voices.start_part_note(edit self, part: Int, pitch: Pitch, velocity: Velo
 
   @parts.add(part, pitch, is_players)
   prove if (old self).is_settled() { @knows_players_notes() }
+  prove @ended_only_for(:restruck, old self)
+  prove every each: Pitch {
+    every other: Int {
+      (other == part and each == pitch)
+        or @parts.holds(other, each) == (old @parts).holds(other, each)
+    }
+  }
+
   if @sounds.has(pitch) { return }
   prove @has_room_for_part() and @parts.holds(part, pitch)
   prove @left_player_alone(old self)
@@ -392,6 +410,9 @@ fn Voices.start(edit self, pitch: Pitch, velocity: Velocity) {
   claim if @is_held(pitch) and (old self).is_full_of_held_notes() { @is_full_of_held_notes() }
   claim (old self).is_full_of_held_notes() or @spared_held_notes(old self)
   claim if @is_held(pitch) { @only_made_room(old self) }
+  claim @ended_only_for(:yielded, old self)
+  claim @sounds.is_full()
+    or every other: Pitch { @ended(other, :yielded) == (old self).ended(other, :yielded) }
   claim @lost_only_yielded_notes(old self) and @parts.has(pitch) == (old @parts).has(pitch)
   claim every other: Pitch {
     @ended(other, :yielded) == (old self).ended(other, :yielded)
@@ -554,6 +575,10 @@ fn Voices.update_bend(edit self, at: Size) {
   claim every other: Pitch {
     other == @sounds.notes[at].pitch
       or mentions(@sounds.unsent, other) == mentions(old @sounds.unsent, other)
+  }
+
+  claim every other: Pitch {
+    every why: Ending { @ended(other, why) == (old self).ended(other, why) }
   }
 
   pitch = @sounds.notes[at].pitch
@@ -781,6 +806,16 @@ pub spec fn Voices.followed_players_notes(self, before: Voices) -> Bool {
     if @parts.has(pitch) {
       @is_players(pitch) == (@is_held(pitch) or (before.is_players(pitch) and @is_kept(pitch)))
     }
+  }
+}
+
+// Since an earlier state, no note was released, no other pitch was struck again, and a note yielded
+// only if that left every voice in use.
+spec fn Voices.only_struck(self, pitch: Pitch, before: Voices) -> Bool {
+  every each: Pitch {
+    @ended(each, :released) == before.ended(each, :released)
+      and (each == pitch or @ended(each, :restruck) == before.ended(each, :restruck))
+      and (@sounds.is_full() or @ended(each, :yielded) == before.ended(each, :yielded))
   }
 }
 
