@@ -2,7 +2,7 @@
 "The player" means fingers and computer keys. A "part" is played by the program.
 
 ## Open questions
-None.
+- **Does "notes that end together end oldest first" cover a note that's struck again?** No, only those that are released together. A press that strikes one note again and releases others reports the restruck one first, even if it's newer. It always has, and a session without parts mustn't change, so a slide onto a part's note does the same.
 
 ## Rules that must always hold
 1. Every note that starts ends exactly once, even if the octave shifts while it's held.
@@ -35,7 +35,7 @@ None.
 ### Parts
 - A part is named by any Int, and holds any number of exact pitches, which need no key and ignore the octave shift.
 - One stop undoes any number of that part's starts, and stopping what it doesn't hold does nothing. `release_all` stops every part.
-- Notes that are released together end oldest first. A note that's struck again ends before any that the same press releases.
+- Notes that are released together end oldest first.
 - A part joins, unheard, a sounding note that the player holds or has latched. It strikes any other sounding note again, even its own.
 - The player strikes a part's note again, unless the player already holds it or it's toggled on. Striking again takes a note from nobody.
 - The pedals and the latch keep only the player's notes. A note is the player's from when the player holds it until no finger, computer key, latch or pedal keeps it, or it gives way.

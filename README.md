@@ -1,5 +1,5 @@
 # touchkeys
-A Stet package that turns fingers, computer keys and pedals into notes on an on-screen piano or grid. You give it each input, and it returns the notes to start, bend and end, and the keys to highlight. The sound and the drawing are yours.
+A Stet package that turns fingers, computer keys and pedals into notes on an on-screen piano or grid. You give it each input, and it returns the notes to start, bend and end, and the keys to highlight. Your program can play along too, as a lesson does. The sound and the drawing are yours.
 
 Add it with `stet add DIR music/touchkeys`, where DIR is this folder.
 
@@ -31,14 +31,14 @@ fn main() {
 
 Pitches and velocities are MIDI's, so middle C is 60. Points are fractions of the keyboard's width and height, from its top left corner: divide a pointer's position by the keyboard's size, and resizing needs nothing more.
 
-`stet run demo/main.stet` plays a longer performance, and draws the keys as it goes.
+`stet run demo/main.stet` plays a longer performance and a short lesson, and draws the keys as it goes.
 
 ## Layouts
 - `Layout.piano(lowest, highest)` has a key for each pitch. The computer's A S D F… play its white keys from a C, and W E T Y U… its black ones.
 - `Layout.grid(rows, columns, first, row_step: 5, column_step: 1)` has pads that rise from the bottom left, by those numbers of semitones. The computer's four rows play its bottom left corner.
 - `layout.set_letters(map)` chooses other computer keys. The usual codes are those of a browser's `KeyboardEvent.code`.
 
-To draw one, go through `keyboard.layout.keys` and fill each key's `bounds`, with those that say `is_black()` last. For the key at position `i`, `keyboard.highlights[i]` is `:off`, `:pressed`, `:sustained`, `:latched`, `:held_elsewhere` or `:silenced` (it's down, but its note gave way). `keyboard.pitch_of(i)` is what it plays now, or none if the octave shift has taken it outside MIDI's range, where it's silent.
+To draw one, go through `keyboard.layout.keys` and fill each key's `bounds`, with those that say `is_black()` last. For the key at position `i`, `keyboard.highlights[i]` is `:off`, `:pressed`, `:sustained`, `:latched`, `:held_elsewhere`, `:silenced` (it's down, but its note gave way), or with [parts](#parts) `:guided` or `:matched`. `keyboard.pitch_of(i)` is what it plays now, or none if the octave shift has taken it outside MIDI's range, where it's silent.
 
 ## Inputs
 Each of these returns `Changes`. Play all of its notes, in order.
@@ -52,28 +52,54 @@ Each of these returns `Changes`. Play all of its notes, in order.
 | `set_sostenuto(is_down)` | The pedal that keeps just the notes held as it went down moves. |
 | `set_latch(latch)` | With `:toggle`, one tap turns a note on and the next turns it off. With `:chord`, a chord stays until the next begins, with a note that's played while none is held. `:off` lets them go. |
 | `set_octave(octave)` | New notes shift by -10 to 10 octaves. Those that are sounding keep their pitches. |
-| `release_all()` | The window loses the focus, or you're about to replace the keyboard. Every note ends, and the pedals lift. |
+| `start_part_note(part, pitch, velocity: 100)`, `stop_part_note(part, pitch)`, `stop_part(part)` | Your program starts or stops a note of its own, or stops a whole [part](#parts). |
+| `release_all()` | The window loses the focus, or you're about to replace the keyboard. Every note ends, every part stops, and the pedals lift. |
+
+## Parts
+To demonstrate a tune or accompany *the player*, which means the fingers and computer keys, play *parts*. Any Int names one, and has nothing to do with the fingers' numbers. This lesson uses `play` from above:
+
+```stet
+fn lesson() {
+  tune = 1
+  bass = 2
+  var piano = Keyboard.new(Layout.piano(60, 72))
+  play(piano.start_part_note(bass, 48, velocity: 60))  // C3 starts, though it has no key.
+  play(piano.start_part_note(tune, 64))  // E4 starts, and its key is :guided.
+  play(piano.touch_down(1, Point { x: 0.31, y: 0.8 }))  // The pupil strikes it, and it's :matched.
+  play(piano.stop_part_note(tune, 64))  // It sounds on under the finger, :pressed.
+  play(piano.start_part_note(tune, 62))  // D4 is :guided next.
+  play(piano.touch_up(1))  // E4 ends.
+  play(piano.stop_part(tune))  // D4 ends,
+  play(piano.stop_part(bass))  // and so does C3.
+}
+```
+
+- **Holding.** A part holds any number of exact pitches, which the octave shift doesn't move. A note is still a pitch, and lasts until nothing keeps it. One stop undoes any number of that part's starts, and `stop_part` ends its notes oldest first.
+- **Sharing.** A part joins, unheard, a sounding note that the player holds or has latched. It strikes any other sounding note again, even its own. The player strikes a part's note again, unless the player already holds it or it's toggled on. Only fingers bend.
+- **The pedals and the latch** keep only the player's notes. A note is the player's from when the player holds it until no finger, computer key, latch or pedal keeps it. Any other ends as soon as its last part stops it.
+- **The limit** counts all notes together. A part's new note takes a voice only from a pedal or a part. If the player holds or has latched every voice, nothing changes, and the note doesn't start later. Every part loses a note that gives way, for good. If a part starts a silenced key's pitch, the player holds that note again.
+- **Highlights.** A key that would look pressed is `:matched` if a part also holds a note that it's down for. A key that's up is `:guided` if a part holds the note that it would play now, and the player neither holds nor has latched it.
 
 ## Options
 | Option | Default | Meaning |
 |-|-|-|
-| `max_notes` | `16` | How many notes may sound at once, from 1 to 128. A new note always sounds. Notes kept only by a pedal give way to it first, then latched ones, and then held ones. |
+| `max_notes` | `16` | How many notes may sound at once, from 1 to 128. The player's new note always sounds. Notes kept only by a pedal give way to it first, then parts' notes, then latched ones, and then held ones. A note ranks by its strongest keeper. |
 | `yielding` | `:oldest` | Which of those goes: `:oldest`, `:newest`, `:lowest`, `:highest` or `:quietest`. |
-| `resumes` | `false` | Whether a note that gave way starts again when there's room, if it's still held. It suits a synthesizer with one voice. |
+| `resumes` | `false` | Whether a note that gave way starts again when there's room, if the player still holds it. It may take a voice from a pedal, a part or the latch. It suits a synthesizer with one voice. |
 | `drag` | `:slide(vibrato: 0)` | With `:slide`, a finger plays each key that it slides onto, and a wobble bends the note by up to `vibrato` cents. With `:bend(cents_per_key: 200, max_cents: 200)`, it keeps its first note and bends it by moving sideways. |
 | `slack` | `0.2` | How far a finger may stray and still be wobbling, in key widths: beyond its key's edge for `:slide`, or from where it landed for `:bend`. Up and down, it's counted in a pad's height, or a quarter of a piano's. |
 
 Each note bends by itself, so to send bends over MIDI, give each note its own channel. A note may end while it's bent, and every note starts in tune, so reset the channel's bend at each `:start`.
 
 ## What's proved
-These hold for every layout, set of options and series of inputs. Most of the claims are on the methods in core/keyboard.stet, and those about whole sessions are in proved.stet.
+These hold for every layout, set of options and series of inputs. Most of the claims are on the methods in core/keyboard.stet, and those about whole sessions are in proved.stet. Here "held" by itself means by a finger or a computer key.
 
 **Notes**
 - In a session that ends with `release_all`, every note that starts ends exactly once, whatever the octave does. A note bends or ends only while it's sounding, and never more than `max_notes` sound.
-- A note sounds only while a finger, a computer key, a pedal or the latch keeps it. A finger or a computer key that lifts no longer holds anything.
+- A note sounds only while a finger, a computer key, a pedal, the latch or a part keeps it. A finger or a computer key that lifts no longer holds anything.
 - A held note isn't ended by another finger's lift, a pedal, the latch or an octave shift. So a note held by two fingers lasts until both lift, unless it gives way at the limit.
-- A note is `:yielded` only by an input that leaves every voice in use, and one that's `:restruck` is held and sounding afterward. A note that another finger or computer key holds is never struck again, even at the limit.
-- Another finger's press or slide ends a held note only if every voice is then in use by a held note. So notes kept only by a pedal or the latch give way first. A latched note gives way only when no note is left that only a pedal keeps.
+- A note is `:yielded` only by an input that leaves every voice in use, and one that's `:restruck` is sounding afterward, held by the player or by the part that struck it. A note that another finger or computer key holds is never struck again, even at the limit.
+- Another finger's press or slide ends a held note only if every voice is then in use by a held note. The note that gives way is always of the lowest rank that's sounding: a pedal's, a part's, a latched one, and then a held one.
 
 **Fingers and computer keys**
 - The key that's found at a point is the one that's seen there, if you draw each key's `bounds` with the black keys last.
@@ -85,8 +111,14 @@ These hold for every layout, set of options and series of inputs. Most of the cl
 - No note is `:released` while a pedal or the latch keeps it. The sustain pedal keeps every note, and the sostenuto pedal keeps just the pitches that were held as it went down.
 - Only a lift latches a note, and only one that's sounding: always with `:chord`, and with `:toggle` if it's the note's last holder and the note wasn't latched. A latched note sounds until it's toggled off, a new chord begins, the latch goes off, it gives way, or you call `release_all`.
 
+**Parts**
+- Nothing that a part does ends, strikes again or bends a sounding note that's held or latched. Nor does it change what's held or latched.
+- A part's new note sounds, and the part holds it, unless it needs a voice and every one is held or latched. Then no note changes.
+- A part's note sounds until that part stops it, it gives way, or you call `release_all`. Then the part no longer holds it, unless it starts it again. Striking a note again takes it from no part.
+- After a stop, the notes that sound are just those that were the player's, and those that a part still holds. A part's note is the player's while it's held, and after that just as long as a pedal or the latch keeps it without a break.
+
 **Highlights**
-- After every input, each key's highlight is the one for what's holding it and what's sounding. `Changes` names just the keys that look different, each with its new look. A note that no finger or computer key holds lights nothing while the octave shift leaves it without a key.
+- After every input, each key's highlight is the one for what's holding it and what's sounding. `Changes` names just the keys that look different, each with its new look. A note that no finger or computer key holds lights nothing while it has no key.
 
 The proofs are about calls that return. Indexes, and the ranges of the numbers that you pass, are checked at run time. That no call panics is only tested.
 
@@ -94,7 +126,8 @@ The proofs are about calls that return. Indexes, and the ranges of the numbers t
 - Where the keys are drawn, which are black, a grid's pitches, and the size of the key width that the slack is counted in.
 - Which key each computer key plays, the default options, and the pitch names.
 - How far a note bends, vibrato, and velocities.
-- Which note `yielding` picks, `resumes`, and when a note that nobody holds is struck again.
+- Which note `yielding` picks within a rank, `resumes`, when a note that the player doesn't hold is struck again, and the order in which notes end.
 - That an input starts no extra note, which a pedal would then keep.
+- That parts make no difference to a session that plays none.
 
-Each has examples. Random sessions are also compared with a slow model, after every input, on which notes start and end and why, on their velocities and bends, and on the highlights (tests/model.tests). The model finds keys in its own pictures of a small grid and two small pianos. Its fingers go anywhere on the keys, onto their edges and off them, with four slacks, vibrato and bends, while the pedals, the latch and the octave change, and with limits of 1 to 4 notes.
+Each has examples. Random sessions are also compared with a slow model, after every input, on which notes start and end and why, on their velocities and bends, and on the highlights (tests/model.tests). The model finds keys in its own pictures of a small grid and two small pianos. Its fingers go anywhere on the keys, onto their edges and off them, with four slacks, vibrato and bends, while the pedals, the latch and the octave change, with limits of 1 to 4 notes, and both with and without three parts playing along.
