@@ -62,6 +62,4 @@ pub spec fn Parts.holds(self, part: Int, pitch: Pitch) -> Bool {
 // So a pitch is forgotten just when its last part lets go.
 pub proof fn has_means_some_part_holds(parts: Parts, pitch: Pitch) {
   claim parts.has(pitch) == any part: Int { parts.holds(part, pitch) }
-
-  if parts.notes.get(pitch) is some(note) { prove parts.holds(note.parts.keys()[0], pitch) }
 }
