@@ -517,7 +517,7 @@ fn Voices.end_unneeded(edit self) {
     @need(pitch) is none or @ended(pitch, :released) == (old self).ended(pitch, :released)
   }
 
-  claim if (old self).has_no_stuck_note() { identical(@sounds, old @sounds) }
+  claim if (old self).has_no_stuck_note() { identical(self, Voices { ..old self, parts: @parts }) }
   claim @knows_players_notes()
   claim every pitch: Pitch { @parts.has_alone(pitch) == (old self).leaves_to_parts(pitch) }
   claim every pitch: Pitch {
@@ -619,6 +619,7 @@ pub spec fn Voices.has_no_pedal_or_part_note(self) -> Bool {
   every note in @sounds.notes { @is_held_or_latched(note.pitch) }
 }
 
+// A voice is free, or kept only by pedals or parts.
 pub spec fn Voices.has_room_for_part(self) -> Bool {
   @sounds.notes.size < @sounds.limit or not @has_no_pedal_or_part_note()
 }
