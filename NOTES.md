@@ -2,7 +2,9 @@
 "The player" means fingers and computer keys. A "part" is played by the program.
 
 ## Open questions
-- **Does "notes that end together end oldest first" cover a note that's struck again?** No, only those that are released together. A press that strikes one note again and releases others reports the restruck one first, even if it's newer. It always has, and a session without parts mustn't change, so a slide onto a part's note does the same.
+- **Should `spares_bass` outrank rule 5?** The ticket passes over the bass whatever needs the voice, but it doesn't lift rules 3, 5 and 8, and SPEC.md has the pedal's notes give way before a finger's. So those rules win: the bass still gives way when every other sounding note outranks it. Two things that the ticket asks for are lost by that.
+  - A pedalled bass doesn't survive a run whose fingers overlap on all the other voices, such as a legato run with two voices.
+  - A note that resumes still takes the bass's voice if the player has just let the bass go. A note only waits while every voice is held, so no other is on offer.
 
 ## Rules that must always hold
 1. Every note that starts ends exactly once, even if the octave shifts while it's held.
@@ -15,6 +17,8 @@
 8. Nothing that a part does ends, strikes again or bends a note that's already sounding, and that the player holds or has latched.
 9. A note that isn't the player's ends as soon as its last part stops it.
 10. Parts make no difference to a session that plays none.
+11. With `spares_bass`, the bass gives way only if every other sounding note outranks it by rule 5. So with at least two voices it rings through a pedalled run above it, however long, while the run leaves the pedal another note to give.
+12. `spares_bass` only chooses which note gives way, and never whether a new note gets a voice.
 
 ## Other rules
 - A note is a pitch. Fingers, computer keys and parts on one pitch share one note, even on different pads of a grid.
@@ -26,16 +30,17 @@
 - A finger has no vibrato once it has slid, so a slide ends in tune.
 - A point that isn't a number is on no key, and leaves a bend as it was.
 - Playing a note that only a pedal keeps ends it and starts it again. A note that's struck again counts as the newest, and one that's joined keeps its age and its velocity.
+- When notes end together, one that's struck again ends first, and then those that are released, oldest first. A second `touch_down` is a cancel and then a landing, so what the first touch kept ends before them all.
 - The latch acts when a finger lifts, so turning it on catches a chord that's already held. With two fingers on a note, only the last to leave can toggle it.
 - A latched note that yields is no longer latched. Changing between `:toggle` and `:chord` keeps the latched notes.
 - A finger that slides off the keys and back begins a new chord if the player holds nothing else, so with `:chord` the latch lets go though the finger never lifted.
 - A latched or sustained note that the octave shift leaves without a key sounds on with nothing lit, and can't be toggled off until the octave shifts back. `keyboard.notes()` still lists it.
 - With `resumes`, a waiting note sounds between a lost lift and that finger's next `touch_down`, as after `touch_cancel`. So one `Changes` can start it and make it yield.
+- The bass is the one lowest pitch that's sounding as a note has to give way, the player's or a part's. Bends don't count, nor does the note that's about to start. When it's spared, the note that `yielding` would pick next goes instead. It's released and struck again like any other.
 
 ### Parts
 - A part is named by any Int, and holds any number of exact pitches, which need no key and ignore the octave shift.
 - One stop undoes any number of that part's starts, and stopping what it doesn't hold does nothing. `release_all` stops every part.
-- Notes that are released together end oldest first.
 - A part joins, unheard, a sounding note that the player holds or has latched. It strikes any other sounding note again, even its own.
 - The player strikes a part's note again, unless the player already holds it or it's toggled on. Striking again takes a note from nobody.
 - The pedals and the latch keep only the player's notes. A note is the player's from when the player holds it until no finger, computer key, latch or pedal keeps it, or it gives way.
