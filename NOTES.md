@@ -30,7 +30,7 @@
 - A finger has no vibrato once it has slid, so a slide ends in tune.
 - A point that isn't a number is on no key, and leaves a bend as it was.
 - Playing a note that only a pedal keeps ends it and starts it again. A note that's struck again counts as the newest, and one that's joined keeps its age and its velocity.
-- When notes end together, one that's struck again ends first, and then those that are released, oldest first. A second `touch_down` is a cancel and then a landing, so what the first touch kept ends before them all.
+- When notes end together, one that's struck again ends first, and then those that are released, oldest first. A second `touch_down` is a cancel and then a landing, and whatever the cancel ends comes before them all.
 - The latch acts when a finger lifts, so turning it on catches a chord that's already held. With two fingers on a note, only the last to leave can toggle it.
 - A latched note that yields is no longer latched. Changing between `:toggle` and `:chord` keeps the latched notes.
 - A finger that slides off the keys and back begins a new chord if the player holds nothing else, so with `:chord` the latch lets go though the finger never lifted.

@@ -230,12 +230,16 @@ fn Model.land(edit self, who: Int, key: Int?, velocity: Int, in_tune_at: Int? = 
 
   @presses.retain(press => press.who != who)
   @presses.push(Press { who, key, pitch, velocity, in_tune_at })
+  first_end = @ended.size
   @drop_unkept()
   if pitch < 0 { return }
 
   is_latched = @voices.any(voice => voice.pitch == pitch and voice.is_latched)
   if @sounds(pitch) and (is_shared or (is_latched and @latch == :toggle)) { return }
   @strike(pitch, velocity)
+
+  // A note that's struck again ends before those that are released.
+  @ended[first_end..].sort_by(end => end.1 != :restruck)
 }
 
 fn Model.strike(edit self, pitch: Int, velocity: Int) {
@@ -389,8 +393,7 @@ fn compare(setup: Setup, steps: [Step]) {
     listener.hear(changes, setup.limit)
     model.play(step, hand)
     expect started(changes) == model.started
-    expect ended(changes).sorted_by(end => end.0) == model.ended.sorted_by(end => end.0)
-    if step is :stop_part(_) | :release_all { expect ended(changes) == model.ended }
+    expect ended(changes) == model.ended
     expect listener.notes == model.heard()
     for key, highlight in listener.keys { expect highlight == model.look(key) }
 

@@ -165,3 +165,16 @@ test "any two numbers name two parts, and a note that's struck again ends as the
   expect keyboard.stop_part(second) == Changes {}
   expect keyboard.stop_part(first).notes == [:end(127, :released), :end(0, :released)]
 }
+
+test "a note that's struck again ends before an older one that's released, but after a lost lift" {
+  var keyboard = piano()
+  _ = keyboard.touch_down(1, on_c)
+  _ = keyboard.start_part_note(1, 62)
+  _ = keyboard.start_part_note(1, 64)
+  expect keyboard.touch_move(1, on_d).notes
+    == [:end(62, :restruck), :end(60, :released), :start(62, 100)]
+
+  _ = keyboard.stop_part_note(1, 62)
+  expect keyboard.touch_down(1, on_e).notes
+    == [:end(62, :released), :end(64, :restruck), :start(64, 100)]
+}
