@@ -21,6 +21,9 @@ pub data Options {
   // How many notes may sound at once.
   max_notes: NoteLimit = 16,
   yielding: Yielding = :oldest,
+  // Whether the lowest pitch that's sounding is passed over when a note has to give way. It still
+  // goes if every other note is needed more.
+  spares_bass: Bool = false,
   // Whether a note that yielded while it was held starts again once there's room, as on a
   // synthesizer with one voice. It's off by default, since a large chord would blip as its fingers
   // lifted.
@@ -92,8 +95,8 @@ pub fn Keyboard.new(take layout: Layout, options: Options = Options {}) -> Keybo
   claim result.reported().is_empty() and result.is_at_rest() and result.is_untouched()
   claim result.latch() == :off and result.octave == 0
 
-  voices =
-    Voices.new(options.max_notes, options.yielding, options.resumes, options.drag.bend_range())
+  Options { max_notes, yielding, resumes, drag, spares_bass, .. } = options
+  voices = Voices.new(max_notes, yielding, resumes, drag.bend_range(), spares_bass)
   highlights = List.filled(layout.keys.size, Highlight.off)
   Keyboard { layout, options, highlights, voices }
 }

@@ -44,6 +44,7 @@ pub type Voices {
   latched: Set<Pitch> = Set(),
   pub readonly parts: Parts = Parts.new(),
   yielding: Yielding,
+  spares_bass: Bool,
   resumes: Bool,
   bend_range: BendRange,
 }
@@ -76,10 +77,11 @@ pub fn Voices.new(
   yielding: Yielding,
   resumes: Bool = false,
   bend_range: BendRange = 0,
+  spares_bass: Bool = false,
 ) -> Voices {
   claim result.is_settled()
 
-  Voices { sounds: Sounds.new(limit), yielding, resumes, bend_range }
+  Voices { sounds: Sounds.new(limit), yielding, spares_bass, resumes, bend_range }
 }
 
 pub fn Voices.has_holder(self, holder: Holder) -> Bool { @holds.any(hold => hold.holder == holder) }
@@ -470,6 +472,7 @@ fn Voices.least_needed(self) -> Size {
   claim @is_held_or_latched(@sounds.notes[result].pitch) == @has_no_pedal_or_part_note()
   claim every note in @sounds.notes { @rank(@sounds.notes[result].pitch) <= @rank(note.pitch) }
 
+  spared = if @spares_bass { @bass() } else { none }
   var least = 0
   for at in 1..@sounds.notes.size {
     invariant every note in @sounds.notes[..at] {
@@ -480,19 +483,24 @@ fn Voices.least_needed(self) -> Size {
       every note in @sounds.notes[..at] { @is_held_or_latched(note.pitch) }
     }
 
-    if @yields_before(at, least) { least = at }
+    if @yields_before(at, least, spared) { least = at }
   }
 
   least
 }
 
-// Compares two notes by their positions.
-fn Voices.yields_before(self, newer_at: Size, older_at: Size) -> Bool {
+fn Voices.bass(self) -> Pitch? { @sounds.notes.min_by(note => note.pitch)?.pitch }
+
+// Compares two notes by their positions. A spared pitch goes last of its rank, but no later, or a
+// pedal's bass could cost a finger its note.
+fn Voices.yields_before(self, newer_at: Size, older_at: Size, spared: Pitch?) -> Bool {
   newer = @sounds.notes[newer_at]
   older = @sounds.notes[older_at]
   newer_rank = @need_of_sounding(newer.pitch).rank
   older_rank = @need_of_sounding(older.pitch).rank
   if newer_rank != older_rank { return newer_rank < older_rank }
+  if older.pitch == spared { return true }
+  if newer.pitch == spared { return false }
 
   match @yielding {
     :oldest => false

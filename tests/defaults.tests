@@ -6,6 +6,7 @@ test "the default options are the README's" {
   expect Options {} == Options {
     max_notes: 16,
     yielding: :oldest,
+    spares_bass: false,
     resumes: false,
     drag: :slide(vibrato: 0),
     slack: 0.2,
