@@ -31,6 +31,7 @@ data Setup {
   shape: Shape,
   limit: Limit,
   yielding: Yielding,
+  spares_bass: Bool,
   resumes: Bool,
   style: Style,
   leeway: Leeway,
@@ -203,7 +204,11 @@ fn Model.sound(edit self, voice: Voice) {
       :quietest => @voices.sorted_by(each => each.velocity)
     }
 
-    @end(queue.sorted_by(each => @importance(each))[0].pitch, :yielded)
+    line = queue.sorted_by(each => @importance(each))
+    is_bass_first = @voices.all(each => each.pitch >= line[0].pitch)
+    is_next_fair = line.get(1) is some(next) and @importance(next) == @importance(line[0])
+    loser = if @setup.spares_bass and is_bass_first and is_next_fair { line[1] } else { line[0] }
+    @end(loser.pitch, :yielded)
   }
 
   @voices.push(voice)
@@ -378,6 +383,7 @@ fn compare(setup: Setup, steps: [Step]) {
   options = Options {
     max_notes: setup.limit,
     yielding: setup.yielding,
+    spares_bass: setup.spares_bass,
     resumes: setup.resumes,
     drag: setup.style.drag,
     slack: setup.leeway.cells / F64(cells_per_key),
