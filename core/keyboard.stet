@@ -468,6 +468,7 @@ pub spec fn Keyboard.reported(self) -> [NoteEvent] { @voices.sounds.sent }
 pub spec fn Keyboard.is_at_rest(self) -> Bool {
   @voices.sounds.unsent.is_empty()
     and @voices.sounds.limit == @options.max_notes
+    and @voices.spares_bass == @options.spares_bass
     and @voices.is_settled()
     and @voices.has_one_pitch_each()
     and @shows_what_sounds()

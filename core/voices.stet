@@ -44,12 +44,14 @@ pub type Voices {
   latched: Set<Pitch> = Set(),
   pub readonly parts: Parts = Parts.new(),
   yielding: Yielding,
-  spares_bass: Bool,
+  pub readonly spares_bass: Bool,
   resumes: Bool,
   bend_range: BendRange,
 }
   claim every method except [take_events] { @sounds.sent == old @sounds.sent }
-  claim every method { @sounds.limit == old @sounds.limit }
+  claim every method {
+    @sounds.limit == old @sounds.limit and @spares_bass == old @spares_bass
+  }
   claim every pub method {
     if (old self).is_settled() { @is_settled() }
   }
@@ -421,6 +423,10 @@ fn Voices.start(edit self, pitch: Pitch, velocity: Velocity) {
       or every note in (old @sounds).notes { (old self).rank(other) <= (old self).rank(note.pitch) }
   }
 
+  claim every bass: Pitch {
+    if (old self).must_spare(bass) { @endings(bass) == (old self).endings(bass) }
+  }
+
   claim if (old self).has_room_for_part() { identical(@latched, old @latched) }
   claim if (old self).has_room_for_part() { @left_player_alone(old self) }
   claim @sounds.notes.size == min((old @sounds).notes.size + 1, @sounds.limit)
@@ -471,6 +477,7 @@ fn Voices.least_needed(self) -> Size {
     == every note in @sounds.notes { @is_held(note.pitch) }
   claim @is_held_or_latched(@sounds.notes[result].pitch) == @has_no_pedal_or_part_note()
   claim every note in @sounds.notes { @rank(@sounds.notes[result].pitch) <= @rank(note.pitch) }
+  claim not @must_spare(@sounds.notes[result].pitch)
 
   spared = if @spares_bass { @bass() } else { none }
   var least = 0
@@ -481,6 +488,12 @@ fn Voices.least_needed(self) -> Size {
 
     invariant if @is_held_or_latched(@sounds.notes[least].pitch) {
       every note in @sounds.notes[..at] { @is_held_or_latched(note.pitch) }
+    }
+
+    invariant if @sounds.notes[least].pitch == spared {
+      every i in 0..at {
+        i == least or @rank(@sounds.notes[i].pitch) > @rank(@sounds.notes[least].pitch)
+      }
     }
 
     if @yields_before(at, least, spared) { least = at }
@@ -620,6 +633,17 @@ pub spec fn Voices.is_held_or_latched(self, pitch: Pitch) -> Bool {
 spec fn Voices.rank(self, pitch: Pitch) -> Int {
   if any hold in @holds { hold.pitch == pitch } { return 3 }
   if @is_latched(pitch) { 2 } else if @parts.has(pitch) { 1 } else { 0 }
+}
+
+pub spec fn Voices.is_bass(self, pitch: Pitch) -> Bool {
+  @is_sounding(pitch) and every note in @sounds.notes { pitch <= note.pitch }
+}
+
+// Whether the option is on, this is the bass, and another note could go without outranking it.
+spec fn Voices.must_spare(self, pitch: Pitch) -> Bool {
+  @spares_bass
+    and @is_bass(pitch)
+    and any note in @sounds.notes { note.pitch != pitch and @rank(note.pitch) <= @rank(pitch) }
 }
 
 // No sounding note is kept only by pedals or parts.
