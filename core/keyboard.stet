@@ -79,6 +79,18 @@ pub type Keyboard {
     if (old self).is_at_rest() { @kept_parts(old self) }
   }
 
+  // A spared bass rings through each input of a pedalled run, and so through a run of any length.
+  claim every pub method except [
+    set_sustain,
+    set_latch,
+    start_part_note,
+    stop_part_note,
+    stop_part,
+    release_all,
+  ] {
+    if (old self).is_at_rest() { @kept_bass(old self) }
+  }
+
   // Each control stays where the player put it.
   claim every pub method except [set_sustain, release_all] {
     @is_sustain_down() == (old self).is_sustain_down()
@@ -427,6 +439,7 @@ fn Keyboard.hold(edit self, holder: Holder, place: Size?, velocity: Velocity) {
   claim @voices.ended_with_reason(old @voices)
   claim @kept_latch(old self, @voices.sounds.unsent, @begins_chord(old @voices.holds))
   claim @voices.yields_grew(old @voices)
+  claim @voices.kept_bass(old @voices)
   claim if (old @voices).is_settled() {
     @voices.is_settled()
       and @voices.kept_parts(old @voices)
@@ -552,6 +565,16 @@ spec fn Keyboard.kept_parts(self, before: Keyboard) -> Bool {
         == (before.part_holds(part, pitch)
           and ends_for(@reported(), pitch, :yielded)
             == ends_for(before.reported(), pitch, :yielded))
+    }
+  }
+}
+
+// A bass that rang under a run hasn't since been reported as ending, if the run has stayed above
+// it.
+spec fn Keyboard.kept_bass(self, before: Keyboard) -> Bool {
+  every bass: Pitch {
+    if before.voices.rings_under_run(bass) and @voices.runs_above(bass) {
+      @voices.rings_under_run(bass) and ends(@reported(), bass) == ends(before.reported(), bass)
     }
   }
 }

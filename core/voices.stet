@@ -121,6 +121,7 @@ pub fn Voices.press(edit self, hold: Hold) {
   claim @yields_grew(old self)
   claim @restruck_none_of(old @holds, old self)
   claim @ended_with_reason(old self)
+  claim @kept_bass(old self)
 
   // One more finger neither frees a voice nor leaves a note to the pedals.
   spec is_one_more = not (old @holds).is_empty() and not (old self).has_holder(hold.holder)
@@ -140,8 +141,19 @@ pub fn Voices.press(edit self, hold: Hold) {
   }
 
   spec before = self
+  prove @kept_bass(old self)
   prove if (old self).sounds_latched_notes() { @sounds_latched_notes_but(hold.pitch) }
   prove @is_held(hold.pitch)
+  prove if (old self).is_settled() {
+    every pitch: Pitch {
+      if @parts.has(pitch) {
+        (pitch == hold.pitch or @is_sounding(pitch))
+          and @parts.has_alone(pitch)
+            != (@is_held(pitch) or ((old self).is_players(pitch) and @is_kept(pitch)))
+      }
+    }
+  }
+
   prove every pitch: Pitch {
     @ended(pitch, :yielded) == (old self).ended(pitch, :yielded)
       and (pitch == hold.pitch or @ended(pitch, :restruck) == (old self).ended(pitch, :restruck))
@@ -152,13 +164,25 @@ pub fn Voices.press(edit self, hold: Hold) {
   if not @sounds.has(hold.pitch) { @start(hold.pitch, hold.velocity) }
   prove @is_full_of_held_notes() or @spared_held_notes(before)
   prove @sounds.has(hold.pitch) and @only_made_room(before)
+  prove @kept_bass(old self)
   if @resumes { @resume() }
   prove @sounds.has(hold.pitch) and @only_made_room(before)
+  prove @kept_bass(old self)
   @update_bends()
   prove @sounds.has(hold.pitch) and @only_made_room(before)
   prove every pitch: Pitch {
     @ended(pitch, :yielded) == (old self).ended(pitch, :yielded)
       or @sounds.notes.size == @sounds.limit
+  }
+
+  prove every pitch: Pitch {
+    if @parts.has(pitch) {
+      before.parts.has(pitch)
+        and @parts.has_alone(pitch) == before.parts.has_alone(pitch)
+        and @is_kept(pitch) == before.is_kept(pitch)
+        and @is_held(pitch) == before.is_held(pitch)
+        and if before.is_sounding(pitch) { @is_sounding(pitch) }
+    }
   }
 }
 
@@ -167,6 +191,7 @@ pub fn Voices.lift(edit self, holder: Holder) {
   claim @holds == (old @holds).filter(hold => hold.holder != holder)
   claim @spared_held_notes(old self)
   claim @ended_with_reason(old self)
+  claim @kept_bass(old self)
   claim if (old self).has_one_pitch_each() {
     every pitch: Pitch {
       @latches(pitch, (old self).is_latched_by_lift(holder, pitch), @sounds.unsent)
@@ -195,6 +220,7 @@ pub fn Voices.release(edit self, holder: Holder) {
   }
 
   claim @yields_grew(old self)
+  claim @kept_bass(old self)
   claim if (old self).has_no_pedal_or_part_note() and not (old self).has_holder(holder) {
     @has_no_pedal_or_part_note()
   }
@@ -213,7 +239,9 @@ pub fn Voices.release(edit self, holder: Holder) {
 
   @holds.retain(hold => hold.holder != holder)
   @end_unneeded()
+  prove @kept_bass(old self)
   if @resumes { @resume() }
+  prove @kept_bass(old self)
   @update_bends()
 }
 
@@ -427,6 +455,8 @@ fn Voices.start(edit self, pitch: Pitch, velocity: Velocity) {
     if (old self).must_spare(bass) { @endings(bass) == (old self).endings(bass) }
   }
 
+  claim if @is_held(pitch) { @kept_bass(old self) }
+
   claim if (old self).has_room_for_part() { identical(@latched, old @latched) }
   claim if (old self).has_room_for_part() { @left_player_alone(old self) }
   claim @sounds.notes.size == min((old @sounds).notes.size + 1, @sounds.limit)
@@ -458,9 +488,11 @@ fn Voices.resume(edit self) {
   claim if (old self).has_no_stuck_note() { @has_no_stuck_note() }
   claim @only_made_room(old self)
   claim if @holds.is_empty() { identical(self, old self) }
+  claim @kept_bass(old self)
 
   for at in reverse 0..@holds.size {
     invariant @only_made_room(old self)
+    invariant @kept_bass(old self)
 
     Hold { pitch, velocity, .. } = @holds[at]
     if @sounds.has(pitch) { continue }
@@ -581,6 +613,7 @@ fn Voices.update_players_notes(edit self) {
 fn Voices.update_bends(edit self) {
   claim same_pitches(@sounds.notes, old @sounds.notes)
   claim every pitch: Pitch { @endings(pitch) == (old self).endings(pitch) }
+  claim @kept_bass(old self)
   claim if has_only_bends(old @sounds.unsent) { has_only_bends(@sounds.unsent) }
   claim every pitch: Pitch {
     every why: Ending { @ended(pitch, why) == (old self).ended(pitch, why) }
@@ -644,6 +677,36 @@ spec fn Voices.must_spare(self, pitch: Pitch) -> Bool {
   @spares_bass
     and @is_bass(pitch)
     and any note in @sounds.notes { note.pitch != pitch and @rank(note.pitch) <= @rank(pitch) }
+}
+
+// The player holds at most one pitch, and it's above this one.
+pub spec fn Voices.runs_above(self, bass: Pitch) -> Bool {
+  every a in @holds {
+    a.pitch > bass and every b in @holds { a.pitch == b.pitch }
+  }
+}
+
+// The option is on with two voices or more, and the bass sounds under a run that only the sustain
+// pedal keeps.
+pub spec fn Voices.rings_under_run(self, bass: Pitch) -> Bool {
+  @spares_bass
+    and @sounds.limit >= 2
+    and @is_bass(bass)
+    and @runs_above(bass)
+    and @is_sustain_down
+    and @latch == :off
+    and @latched.is_empty()
+    and every pitch: Pitch { pitch == bass or not @parts.has(pitch) }
+}
+
+// A bass that rang under a run in an earlier state hasn't ended, if the run has stayed above it.
+pub spec fn Voices.kept_bass(self, before: Voices) -> Bool {
+  opaque
+  every bass: Pitch {
+    if before.rings_under_run(bass) and @runs_above(bass) {
+      @rings_under_run(bass) and @endings(bass) == before.endings(bass)
+    }
+  }
 }
 
 // No sounding note is kept only by pedals or parts.
