@@ -464,6 +464,14 @@ fn Voices.start(edit self, pitch: Pitch, velocity: Velocity) {
   if @sounds.is_full() {
     at = @least_needed()
     spec loser = @sounds.notes[at].pitch
+
+    // The run's one held pitch isn't sounding yet, so only the pedal keeps any note above its bass.
+    prove if @is_held(pitch) and @rings_under_run(loser) {
+      other = @sounds.notes[if at == 0 { 1 } else { 0 }].pitch
+      other != loser and @rank(other) == 0
+    }
+
+    prove not (@is_held(pitch) and @rings_under_run(loser))
     _ = @latched.swap_remove(@sounds.notes[at].pitch)
     @parts.lose(@sounds.notes[at].pitch)
     @sounds.end(at, :yielded)
