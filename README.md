@@ -85,7 +85,7 @@ fn lesson() {
 |-|-|-|
 | `max_notes` | `16` | How many notes may sound at once, from 1 to 128. The player's new note always sounds. Notes kept only by a pedal give way to it first, then parts' notes, then latched ones, and then held ones. A note ranks by its strongest keeper. |
 | `yielding` | `:oldest` | Which of those goes: `:oldest`, `:newest`, `:lowest`, `:highest` or `:quietest`. |
-| `spares_bass` | `false` | Whether `yielding` passes over the bass, so that the next note goes instead and a pedalled run keeps its root. The bass is the one lowest pitch that's sounding, the player's or a part's, not counting bends or the note that's about to start. It still gives way if every other note ranks above it, as when only the pedal keeps it and fingers hold the rest, or if the limit is 1. It's released and struck again as usual, and the option never decides whether a new note gets a voice. |
+| `spares_bass` | `false` | Whether `yielding` passes over the bass, so that the next note goes instead and a pedalled run keeps its root. The bass is the one lowest pitch that's sounding, the player's or a part's, not counting bends or the note that's about to start. It still gives way if every other note ranks above it, as when only the pedal keeps it and fingers hold the rest, or if the limit is 1. So a legato run needs three voices to leave it ringing. It's released and struck again as usual, and the option never decides whether a new note gets a voice. |
 | `resumes` | `false` | Whether a note that gave way starts again when there's room, if the player still holds it. It may take a voice from a pedal, a part or the latch. It suits a synthesizer with one voice. |
 | `drag` | `:slide(vibrato: 0)` | With `:slide`, a finger plays each key that it slides onto, and a wobble bends the note by up to `vibrato` cents. With `:bend(cents_per_key: 200, max_cents: 200)`, it keeps its first note and bends it by moving sideways. |
 | `slack` | `0.2` | How far a finger may stray and still be wobbling, in key widths: beyond its key's edge for `:slide`, or from where it landed for `:bend`. Up and down, it's counted in a pad's height, or a quarter of a piano's. |
@@ -101,6 +101,10 @@ These hold for every layout, set of options and series of inputs. Most of the cl
 - A held note isn't ended by another finger's lift, a pedal, the latch or an octave shift. So a note held by two fingers lasts until both lift, unless it gives way at the limit.
 - A note is `:yielded` only by an input that leaves every voice in use, and one that's `:restruck` is sounding afterward, held by the player or by the part that struck it. A note that another finger or computer key holds is never struck again, even at the limit.
 - Another finger's press or slide ends a held note only if every voice is then in use by a held note. The note that gives way is always of the lowest rank that's sounding: a pedal's, a part's, a latched one, and then a held one.
+
+**The bass,** with `spares_bass`
+- The lowest pitch that's sounding never gives way while another sounding note is of its rank or a lower one. The rules above and below hold just the same, so the option costs neither the player's new note nor a part's its voice.
+- With two voices or more and the sustain pedal down, a bass that the player has let go sounds through a run above it of any length, by fingers or computer keys. That's for a run that holds one note at a time, with the latch off and no part above the bass.
 
 **Fingers and computer keys**
 - The key that's found at a point is the one that's seen there, if you draw each key's `bounds` with the black keys last.
@@ -127,8 +131,9 @@ The proofs are about calls that return. Indexes, and the ranges of the numbers t
 - Where the keys are drawn, which are black, a grid's pitches, and the size of the key width that the slack is counted in.
 - Which key each computer key plays, the default options, and the pitch names.
 - How far a note bends, vibrato, and velocities.
-- Which note `yielding` picks within a rank, `resumes`, when a note that the player doesn't hold is struck again, and the order in which notes end.
+- That the bass rings through a run whose fingers overlap, and that leaving `spares_bass` off changes nothing.
+- Which note `yielding` picks within a rank or in the bass's place, `resumes`, when a note that the player doesn't hold is struck again, and the order in which notes end.
 - That an input starts no extra note, which a pedal would then keep.
 - That parts make no difference to a session that plays none.
 
-Each has examples. Random sessions are also compared with a slow model, after every input, on which notes start and end and why, on their velocities and bends, and on the highlights (tests/model.tests). The model finds keys in its own pictures of a small grid and two small pianos. Its fingers go anywhere on the keys, onto their edges and off them, with four slacks, vibrato and bends, while the pedals, the latch and the octave change, with limits of 1 to 4 notes, and both with and without three parts playing along.
+Each has examples. Random sessions are also compared with a slow model, after every input, on which notes start and end, why and in what order, on their velocities and bends, and on the highlights (tests/model.tests). The model finds keys in its own pictures of a small grid and two small pianos. Its fingers go anywhere on the keys, onto their edges and off them, with four slacks, vibrato and bends, while the pedals, the latch and the octave change, with limits of 1 to 4 notes, with the bass spared or not, and both with and without three parts playing along.
