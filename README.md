@@ -93,18 +93,21 @@ fn lesson() {
 Each note bends by itself, so to send bends over MIDI, give each note its own channel. A note may end while it's bent, and every note starts in tune, so reset the channel's bend at each `:start`.
 
 ## What's proved
-These hold for every layout, set of options and series of inputs. Most of the claims are on the methods in core/keyboard.stet, and those about whole sessions are in proved.stet. Here "held" by itself means by a finger or a computer key.
+These hold for every layout, set of options and series of inputs. Most of the claims are on the methods in core/keyboard.stet, and those about whole sessions are in proved.stet. Here "held" by itself means by a finger or a computer key. A note's *rank* comes from its strongest keeper: from lowest to highest, a pedal, a part, the latch, and a finger or a computer key.
 
 **Notes**
 - In a session that ends with `release_all`, every note that starts ends exactly once, whatever the octave does. A note bends or ends only while it's sounding, and never more than `max_notes` sound.
 - A note sounds only while a finger, a computer key, a pedal, the latch or a part keeps it. A finger or a computer key that lifts no longer holds anything.
 - A held note isn't ended by another finger's lift, a pedal, the latch or an octave shift. So a note held by two fingers lasts until both lift, unless it gives way at the limit.
-- A note is `:yielded` only by an input that leaves every voice in use, and one that's `:restruck` is sounding afterward, held by the player or by the part that struck it. A note that another finger or computer key holds is never struck again, even at the limit.
-- Another finger's press or slide ends a held note only if every voice is then in use by a held note. The note that gives way is always of the lowest rank that's sounding: a pedal's, a part's, a latched one, and then a held one.
+- A note is `:yielded` only if every voice is in use afterward. A `:restruck` note sounds again, held by the player or by the part that struck it. For `stop_part_note` and `stop_part`, which should always say `:released`, the reason is only tested.
+- A note that another finger or computer key holds is never `:restruck`, even at the limit.
+- A press or a slide ends another finger's or computer key's note only if held notes then fill every voice.
+- The note that gives way is always of the lowest rank that's sounding.
 
 **The bass,** with `spares_bass`
-- The lowest pitch that's sounding never gives way while another sounding note is of its rank or a lower one. The rules above and below hold just the same, so the option costs neither the player's new note nor a part's its voice.
-- With two voices or more and the sustain pedal down, a bass that the player has let go sounds through a run above it of any length, by fingers or computer keys. That's for a run that holds one note at a time, with the latch off and no part above the bass.
+- The lowest pitch that's sounding gives way only if every other sounding note has a higher rank.
+- The option never changes whether a new note gets a voice, and every other rule here still holds.
+- A bass that the player has left to the sustain pedal rings through a run above it, however long. That's proved for two voices or more, when the player holds one note at a time, the latch is off, and no part plays above the bass.
 
 **Fingers and computer keys**
 - The key that's found at a point is the one that's seen there, if you draw each key's `bounds` with the black keys last.
@@ -113,23 +116,26 @@ These hold for every layout, set of options and series of inputs. Most of the cl
 - After any other move, the finger plays the key that's under it, or nothing if there's none. Moving a finger that isn't down does nothing.
 
 **Pedals and the latch**
-- No note is `:released` while a pedal or the latch keeps it. The sustain pedal keeps every note, and the sostenuto pedal keeps just the pitches that were held as it went down.
-- Only a lift latches a note, and only one that's sounding: always with `:chord`, and with `:toggle` if it's the note's last holder and the note wasn't latched. A latched note sounds until it's toggled off, a new chord begins, the latch goes off, it gives way, or you call `release_all`.
+- None of the player's notes is `:released` while a pedal or the latch keeps it. The sustain pedal keeps them all, and the sostenuto pedal keeps just the pitches that were held as it went down. Neither keeps a note that only parts have played.
+- Only a lift latches a note, and only if the note is sounding. With `:chord`, every such lift does. With `:toggle`, the last finger or computer key to lift from a note latches it, or unlatches it if it was latched.
+- A latched note sounds until it's toggled off, a new chord begins, the latch goes off, it gives way, or you call `release_all`.
 
 **Parts**
-- Nothing that a part does ends, strikes again or bends a sounding note that's held or latched. Nor does it change what's held or latched.
+- Nothing that a part does ends, strikes again or bends a sounding note that's held or latched. Nor does it change which keys are down or which notes are latched.
 - A part's new note sounds, and the part holds it, unless it needs a voice and every one is held or latched. Then no note changes.
 - A part's note sounds until that part stops it, it gives way, or you call `release_all`. Then the part no longer holds it, unless it starts it again. Striking a note again takes it from no part.
-- After a stop, the notes that sound are just those that were the player's, and those that a part still holds. A part's note is the player's while it's held, and after that just as long as a pedal or the latch keeps it without a break.
+- After `stop_part_note` or `stop_part`, just the player's notes and those that a part still holds sound on.
+- A part's note is also the player's while it's held. It stays so for as long as a pedal or the latch then keeps it without a break.
 
 **Highlights**
 - After every input, each key's highlight is the one for what's holding it and what's sounding. `Changes` names just the keys that look different, each with its new look. A note that no finger or computer key holds lights nothing while it has no key.
 
-The proofs are about calls that return. Indexes, and the ranges of the numbers that you pass, are checked at run time. That no call panics is only tested.
+The proofs are about calls that return. Passing a number outside its range panics, so keep velocities from 1 to 127: MIDI's 0 isn't allowed. That nothing else panics is only tested.
 
 ## What's only tested
 - Where the keys are drawn, which are black, a grid's pitches, and the size of the key width that the slack is counted in.
 - Which key each computer key plays, the default options, and the pitch names.
+- That `Keyboard.new` keeps the layout and the options that you give it. That's proved only of `max_notes`, and the other rules go by `keyboard.layout` and `keyboard.options`.
 - How far a note bends, vibrato, and velocities.
 - That the bass rings through a run whose fingers overlap, and that leaving `spares_bass` off changes nothing.
 - Which note `yielding` picks within a rank or in the bass's place, `resumes`, when a note that the player doesn't hold is struck again, and the order in which notes end.
