@@ -29,3 +29,28 @@ One more, which nothing names: a slack above 0.5 shrinks short bends. With `:ben
 Each of these slips was made in a scratch copy, and all 262 claims were still proved.
 - `stop_part_note` and `stop_part` report their ends as `:yielded`, or as `:restruck`.
 - `Keyboard.new` ignores the `drag` and `slack` that it's given.
+
+## 2027-01-09, at 1aa045f
+**No bug found.** This review looked where the one above didn't: at slack, exact bends, and callers other than a native program.
+
+### What was tried
+All of it ran from programs that add the package.
+- 2,000 random sessions of 500 inputs, against a new model that works in exact fractions. Every start, end, highlight and bend matched, to the cent and in order. They had slacks from 0.05 to 4, vibrato and bends up to 12,700 cents either way, random pianos and grids, custom letters (accents, an emoji, several on one key), fingers and parts at both ends of Int, and a keyboard that was copied and later put back.
+- The same sessions, built as JavaScript and as Wasm, gave the same answers.
+- 500 of them had `spares_bass` off throughout, and gave the same answers as the package before that option (bbf6fba).
+- A web page that keeps a `Keyboard` in a var builds, and plays and lights the right notes from computer keys. Touch in a browser wasn't tried, since there was no Chromium.
+- In a caller, `stet prove deps` proves all 262 claims without the saved proofs, and `stet prove` passes under `must only panic explicitly`.
+- Infinite slack and the keyboard's very edges, by hand. Starting and stopping 100,000 parts took 0.04 s. Landing and lifting 4,000 fingers, with `resumes` and `spares_bass`, took 1 s.
+
+### For the owner to decide
+README.md or NOTES.md names each of these, so none counts as a bug, and the list above still stands. All were seen on a piano from C4 to C5, with the options at their defaults unless given.
+
+1. **A spared bass can be lost even if the run's notes never overlap.** This adds to item 1 above, and to the open question in NOTES.md. In both cases, `spares_bass` is on, the sustain pedal is down, and C4 has been tapped.
+   - With a limit of 2, a part starts C5. Tap E4: C4 yields.
+   - With a limit of 4, turn on `:toggle`, and tap D4, E4, F4 and G4: C4 yields to G4.
+2. **The player can silence an accompaniment for longer than they play.**
+   - With a limit of 3 and `:chord`, play C4, E4 and G4, and lift them. A part starts C5: nothing sounds or lights, though no finger is down, so a lesson can't show its next note.
+   - With a limit of 2, a part holds C2. Hold C4 and E4, and lift both: C2 yields, and doesn't come back.
+3. **A bent note jumps back when it's latched.** With `:bend(200, 700)` and `:chord`, drag from C4 to E4 and lift. The note drops by 400 cents at once, and the latch keeps C4, not the pitch that the player heard.
+4. **Two fingers on one note bend it twice as far.** With `:bend(200, 700)`, drag both from C4 to D4: it bends by 400 cents, to E4.
+5. **A quiet part replaces the player's pedalled note.** With the sustain pedal down, tap C4 at 100. A part starts C4 at 1 and stops it: the pedal now keeps a note of velocity 1.
