@@ -1,4 +1,4 @@
-import touchkeys { Keyboard, Layout, Options, Point }
+import touchkeys { Keyboard, Layout, NoteEvent, Options, Point, Slack }
 import ./helpers { front, on_c, on_d, on_g, piano }
 
 const bending = Options { drag: :bend(cents_per_key: 200, max_cents: 700) }
@@ -39,6 +39,55 @@ test "on a grid, a bend can follow the pads" {
   var keyboard = Keyboard.new(Layout.grid(3, 12, 48), options)
   _ = keyboard.touch_down(1, keyboard.layout.keys[0].center())
   expect keyboard.touch_move(1, keyboard.layout.keys[7].center()).notes == [:bend(48, 700)]
+}
+
+test "with a wide slack, a drag of one key still bends by a whole key" {
+  var keyboard = piano(Options { ..bending, slack: 0.75 })
+  expect keyboard.touch_down(1, on_c).notes == [:start(60, 100)]
+  expect keyboard.touch_move(1, front(0.5 + 0.7)).notes == []
+  for (moved, cents) in [(0.875, 100), (1.0, 200), (1.25, 250), (2.0, 400), (0.0, 0)] {
+    expect keyboard.touch_move(1, front(0.5 + moved)).notes == [:bend(60, cents)]
+  }
+
+  expect keyboard.touch_up(1).notes == [:end(60, :released)]
+}
+
+test "a drag to the left catches up in the same way" {
+  var keyboard = piano(Options { ..bending, slack: 0.6 })
+  expect keyboard.touch_down(1, on_g).notes == [:start(67, 100)]
+  for (moved, cents) in [(1.0, -200), (0.8, -100), (0.5, 0), (4.0, -700)] {
+    expect keyboard.touch_move(1, front(4.5 - moved)).notes == [:bend(67, cents)]
+  }
+}
+
+// What's reported at each stop of a finger that lands on C4 and drags to the right.
+fn drag_from_c(slack: Slack, stops: [F64]) -> List<List<NoteEvent>> {
+  var keyboard = piano(Options { ..bending, slack })
+  expect keyboard.touch_down(1, on_c).notes == [:start(60, 100)]
+  stops.map(moved => keyboard.touch_move(1, front(0.5 + moved)).notes)
+}
+
+test "with a slack of a key or more, a drag catches up at the next whole key" {
+  (slack, cents) = each((1.25, 133), (1.0, 200))
+  expect drag_from_c(slack, [1.0, 1.5, 2.0, 3.0])
+    == [[], [:bend(60, cents)], [:bend(60, 400)], [:bend(60, 600)]]
+}
+
+test "with a slack of up to half a key, a drag catches up at twice the slack" {
+  expect drag_from_c(bending.slack, [0.3, 1.0]) == [[:bend(60, 40)], [:bend(60, 200)]]
+  expect drag_from_c(0.5, [0.75, 1.0]) == [[:bend(60, 100)], [:bend(60, 200)]]
+}
+
+test "on a grid, a drag catches up at the first whole pad beyond the slack" {
+  options = Options { drag: :bend(cents_per_key: 100, max_cents: 2400), slack: 2.5 }
+  var keyboard = Keyboard.new(Layout.grid(3, 12, 48), options)
+  landing = keyboard.layout.keys[0].center()
+  expect keyboard.touch_down(1, landing).notes == [:start(48, 100)]
+  expect keyboard.touch_move(1, Point { ..landing, x: 2.5 / 12.0 }).notes == []
+  for (moved, cents) in [(2.75, 150), (3.0, 300), (7.0, 700)] {
+    point = Point { ..landing, x: (0.5 + moved) / 12.0 }
+    expect keyboard.touch_move(1, point).notes == [:bend(48, cents)]
+  }
 }
 
 test "a bending finger that lands off the keys is in tune where it reaches one" {
