@@ -1,5 +1,7 @@
 // Follows one finger, tells a wobble from a slide, and works out how far it bends its note.
 
+part proofs/touch
+
 import ./geometry { Point }
 import ./layout { Layout, Slack, straying_is_within_slack }
 import ./pitch { BendRange, Cents, Velocity }
@@ -55,12 +57,20 @@ pub fn Touch.move_to(edit self, point: Point, layout: Layout, drag: Drag, slack:
 pub fn Touch.bend_at(self, point: Point, layout: Layout, drag: Drag, slack: Slack) -> Cents? {
   claim if point.x.is_nan() or point.y.is_nan() { result is none }
 
+  // A drag leaves the note in tune within the slack, and is in tune again at each key beyond it.
+  claim if drag is :bend(cents_per_key, max_cents)
+      and @anchor_x is some(x)
+      and not point.y.is_nan() {
+    is_in_tune(result, layout.in_key_widths(point.x - x), slack, cents_per_key, max_cents)
+  }
+
   moved = layout.in_key_widths(point.x - (try @anchor_x))
   cents = match drag {
     :slide(vibrato) => 2.0 * moved * F64(vibrato)
     :bend(cents_per_key, _) => without_wobble(moved, slack) * F64(cents_per_key)
   }
 
+  proof if drag is :bend(per_key, max_cents) { bends_in_tune(moved, slack, per_key, max_cents) }
   if cents.is_nan() or point.y.is_nan() { return none }
   range = drag.bend_range()
   cents.round().to_int_clamped(-range, range)
@@ -71,4 +81,22 @@ pub fn Touch.bend_at(self, point: Point, layout: Layout, drag: Drag, slack: Slac
 fn without_wobble(moved: F64, slack: Slack) -> F64 {
   if moved.abs() <= slack { return 0.0 }
   if moved.abs() < 2.0 * slack { 2.0 * (moved - slack.copysign(moved)) } else { moved }
+}
+
+// Whether a bend is right for a drag, if that's within the slack or by a whole number of keys.
+// Floats only count keys exactly so far, and a million is well off any screen.
+spec fn is_in_tune(
+  bend: Cents?,
+  moved: F64,
+  slack: Slack,
+  cents_per_key: Cents,
+  max_cents: BendRange,
+) -> Bool {
+  if moved.abs() <= slack { return bend == 0 }
+  every keys in 1..=1_000_000 {
+    if moved.abs() == F64(keys) {
+      whole = if moved > 0.0 { keys * cents_per_key } else { -keys * cents_per_key }
+      bend is some(cents) and cents == whole.clamp(-max_cents, max_cents)
+    }
+  }
 }

@@ -90,6 +90,16 @@ test "on a grid, a drag catches up at the first whole pad beyond the slack" {
   }
 }
 
+test "a drag to the next pad is beyond a slack that's only just under one" {
+  // Ten steps of 0.1 add up to this.
+  var keyboard =
+    Keyboard.new(Layout.grid(1, 9, 48), Options { ..bending, slack: 0.9999999999999999 })
+  key = each(0..8)
+  _ = keyboard.touch_down(1, keyboard.layout.keys[key].center())
+  expect keyboard.touch_move(1, keyboard.layout.keys[key + 1].center()).notes
+    == [:bend(48 + key, 200)]
+}
+
 test "a bending finger that lands off the keys is in tune where it reaches one" {
   var keyboard = piano(bending)
   _ = keyboard.touch_down(1, front(-2.0))

@@ -16,6 +16,7 @@ table Leeway | cells: F64 {
   exact      | 0.0
   tight      | 0.5
   usual      | 2.5
+  wide       | 7.5
   over_a_key | 12.5
 }
 
@@ -291,7 +292,18 @@ fn Model.bend_for(self, cells: F64) -> Int {
   cents = match @setup.style.drag {
     :slide(vibrato) => cells / F64(cells_per_key / 2) * F64(vibrato)
     :bend(cents_per_key, _) => {
-      counted = (2.0 * (cells.abs() - @setup.leeway.cells)).clamp(0.0, cells.abs())
+      leeway = @setup.leeway.cells
+      var caught_up = 0.0
+      while caught_up <= leeway { caught_up += F64(cells_per_key) }
+      if 2.0 * leeway < caught_up { caught_up = 2.0 * leeway }
+      counted = if leeway < cells.abs() < caught_up {
+        caught_up * (cells.abs() - leeway) / (caught_up - leeway)
+      } else if cells.abs() <= leeway {
+        0.0
+      } else {
+        cells.abs()
+      }
+
       counted.copysign(cells) / F64(cells_per_key) * F64(cents_per_key)
     }
   }
