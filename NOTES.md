@@ -19,6 +19,8 @@
 10. Parts make no difference to a session that plays none.
 11. With `spares_bass`, the bass gives way only if every other sounding note outranks it by rule 5. So with at least two voices it rings through a pedalled run above it, however long, while the run leaves the pedal another note to give.
 12. `spares_bass` only chooses which note gives way, and never whether a new note gets a voice.
+13. Whatever the slack, a bending drag by a whole number of keys that's more than the slack bends by just that many times the cents per key, as far as the bend range.
+14. A bending drag within the slack doesn't bend, and as a finger moves steadily away, its bend never jumps or turns back.
 
 ## Other rules
 - A note is a pitch. Fingers, computer keys and parts on one pitch share one note, even on different pads of a grid.
@@ -27,6 +29,7 @@
 - A finger or a computer key that's down on a key beyond MIDI's range stays silent when the octave shifts back, and that key looks as if it were up.
 - A second `touch_down` for a finger that's already down ends the first touch.
 - The bends of fingers on one note add up, as far as the bend range. A note that no finger holds goes back in tune.
+- A drag that's within a trillionth of a key of a whole number of keys counts as that number, so rounding can't hide it in a slack that's only just smaller.
 - A finger has no vibrato once it has slid, so a slide ends in tune.
 - A point that isn't a number is on no key, and leaves a bend as it was.
 - Playing a note that only a pedal keeps ends it and starts it again. A note that's struck again counts as the newest, and one that's joined keeps its age and its velocity.

@@ -87,8 +87,16 @@ fn lesson() {
 | `yielding` | `:oldest` | Which of those goes: `:oldest`, `:newest`, `:lowest`, `:highest` or `:quietest`. |
 | `spares_bass` | `false` | Whether `yielding` passes over the bass, so that the next note goes instead and a pedalled run keeps its root. The bass is the one lowest pitch that's sounding, the player's or a part's, not counting bends or the note that's about to start. It still gives way if every other note ranks above it, as when only the pedal keeps it and fingers hold the rest, or if the limit is 1. So a legato run needs three voices to leave it ringing. It's released and struck again as usual, and the option never decides whether a new note gets a voice. |
 | `resumes` | `false` | Whether a note that gave way starts again when there's room, if the player still holds it. It may take a voice from a pedal, a part or the latch. It suits a synthesizer with one voice. |
-| `drag` | `:slide(vibrato: 0)` | With `:slide`, a finger plays each key that it slides onto, and a wobble bends the note by up to `vibrato` cents. With `:bend(cents_per_key: 200, max_cents: 200)`, it keeps its first note and bends it by moving sideways. |
+| `drag` | `:slide(vibrato: 0)` | With `:slide`, a finger plays each key that it slides onto, and a wobble bends the note by up to `vibrato` cents. With `:bend(cents_per_key: 200, max_cents: 200)`, it keeps its first note and [bends](#bends) it by moving sideways. |
 | `slack` | `0.2` | How far a finger may stray and still be wobbling, in key widths: beyond its key's edge for `:slide`, or from where it landed for `:bend`. Up and down, it's counted in a pad's height, or a quarter of a piano's. |
+
+## Bends
+With `:bend`, a drag to either side, on a piano or a grid, goes by its distance in key widths from where the finger landed:
+- Within the slack, the note stays in tune.
+- Beyond it, the bend rises from nothing in a straight line, until it has caught up with the distance times `cents_per_key`. It catches up at twice the slack, or at the first whole number of keys that's more than the slack, whichever is nearer.
+- From there on, it's the distance times `cents_per_key`.
+
+The bend is rounded to a whole cent, and goes no further than `max_cents`. So with a slack of 0.75 and 200 cents a key, a drag of 0.875 keys bends by 100, and one of a whole key by 200. The closer a slack comes to the next whole key, the steeper that rise is.
 
 Each note bends by itself, so to send bends over MIDI, give each note its own channel. A note may end while it's bent, and every note starts in tune, so reset the channel's bend at each `:start`.
 
@@ -114,6 +122,7 @@ These hold for every layout, set of options and series of inputs. Most of the cl
 - A finger that lands on a key makes that key's pitch sound, if it's in range. So does a computer key that's in the layout's `letters`, and its repeats do nothing until `key_up` or `release_all`.
 - A finger that stays within the slack of its key can only bend: no note starts or ends, and no highlight changes. That's so wherever on the key it landed, if it strays by less than the slack. With `:bend`, it's so of every move once the finger has a key.
 - After any other move, the finger plays the key that's under it, or nothing if there's none. Moving a finger that isn't down does nothing.
+- With `:bend`, whatever the slack, a finger's bend is nothing within it. At a whole number of keys beyond it, up to a million, the bend is just that many times `cents_per_key`, as far as `max_cents`. Measuring the distance, and passing that bend on to the note, are only tested.
 
 **Pedals and the latch**
 - None of the player's notes is `:released` while a pedal or the latch keeps it. The sustain pedal keeps them all, and the sostenuto pedal keeps just the pitches that were held as it went down. Neither keeps a note that only parts have played.
@@ -136,10 +145,10 @@ The proofs are about calls that return. Passing a number outside its range panic
 - Where the keys are drawn, which are black, a grid's pitches, and the size of the key width that the slack is counted in.
 - Which key each computer key plays, the default options, and the pitch names.
 - That `Keyboard.new` keeps the layout and the options that you give it. That's proved only of `max_notes`, and the other rules go by `keyboard.layout` and `keyboard.options`.
-- How far a note bends, vibrato, and velocities.
+- How far a note bends between whole keys, that a steady drag's bend never jumps or turns back, how fingers' bends add up, vibrato, and velocities.
 - That the bass rings through a run whose fingers overlap, and that leaving `spares_bass` off changes nothing.
 - Which note `yielding` picks within a rank or in the bass's place, `resumes`, when a note that the player doesn't hold is struck again, and the order in which notes end.
 - That an input starts no extra note, which a pedal would then keep.
 - That parts make no difference to a session that plays none.
 
-Each has examples. Random sessions are also compared with a slow model, after every input, on which notes start and end, why and in what order, on their velocities and bends, and on the highlights (tests/model.tests). The model finds keys in its own pictures of a small grid and two small pianos. Its fingers go anywhere on the keys, onto their edges and off them, with four slacks, vibrato and bends, while the pedals, the latch and the octave change, with limits of 1 to 4 notes, with the bass spared or not, and both with and without three parts playing along.
+Each has examples. Random sessions are also compared with a slow model, after every input, on which notes start and end, why and in what order, on their velocities and bends, and on the highlights (tests/model.tests). The model finds keys in its own pictures of a small grid and two small pianos. Its fingers go anywhere on the keys, onto their edges and off them, with five slacks, vibrato and bends, while the pedals, the latch and the octave change, with limits of 1 to 4 notes, with the bass spared or not, and both with and without three parts playing along. Drags are also tried on pianos and grids of any width, with any slack (tests/drags.tests).

@@ -77,7 +77,15 @@ internal fn Layout.is_near(self, key: Size, point: Point, slack: Slack) -> Bool 
   @keys[key].areas.any(area => area.grown(slack * @key_width, slack * @key_depth).has(point))
 }
 
-internal fn Layout.in_key_widths(self, across: F64) -> F64 { across / @key_width }
+// A whole number of keys comes out exactly. Rounding in the points could otherwise leave it a hair
+// short, and so within a slack that it's really beyond.
+internal fn Layout.in_key_widths(self, across: F64) -> F64 {
+  keys = across / @key_width
+  if (keys - keys.round()).abs() <= rounding_error { keys.round() } else { keys }
+}
+
+// In key widths. Across the widest grid, rounding comes to less than a tenth of this.
+const rounding_error = 1e-12
 
 // A piano is measured in tenths of a white key's width.
 const white_width = 10

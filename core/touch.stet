@@ -76,11 +76,13 @@ pub fn Touch.bend_at(self, point: Point, layout: Layout, drag: Drag, slack: Slac
   cents.round().to_int_clamped(-range, range)
 }
 
-// A distance within the slack counts as nothing. The result then catches up by twice the slack, so
-// that the pitch never jumps, and a move of a whole key bends by just `cents_per_key`.
+// A distance within the slack counts as nothing. The result then rises in a straight line, so that
+// the pitch never jumps. It catches up by the next whole key, so that whole keys are in tune.
 fn without_wobble(moved: F64, slack: Slack) -> F64 {
   if moved.abs() <= slack { return 0.0 }
-  if moved.abs() < 2.0 * slack { 2.0 * (moved - slack.copysign(moved)) } else { moved }
+  caught_up = min(2.0 * slack, slack.floor() + 1.0)
+  if moved.abs() >= caught_up { return moved }
+  (moved - slack.copysign(moved)) * (caught_up / (caught_up - slack))
 }
 
 // Whether a bend is right for a drag, if that's within the slack or by a whole number of keys.
