@@ -107,7 +107,7 @@ These hold for every layout, set of options and series of inputs. Most of the cl
 - In a session that ends with `release_all`, every note that starts ends exactly once, whatever the octave does. A note bends or ends only while it's sounding, and never more than `max_notes` sound.
 - A note sounds only while a finger, a computer key, a pedal, the latch or a part keeps it. A finger or a computer key that lifts no longer holds anything.
 - A held note isn't ended by another finger's lift, a pedal, the latch or an octave shift. So a note held by two fingers lasts until both lift, unless it gives way at the limit.
-- A note is `:yielded` only if every voice is in use afterward. A `:restruck` note sounds again, held by the player or by the part that struck it. For `stop_part_note` and `stop_part`, which should always say `:released`, the reason is only tested.
+- A note is `:yielded` only if every voice is in use afterward. A `:restruck` note sounds again, held by the player or by the part that struck it.
 - A note that another finger or computer key holds is never `:restruck`, even at the limit.
 - A press or a slide ends another finger's or computer key's note only if held notes then fill every voice.
 - The note that gives way is always of the lowest rank that's sounding.
@@ -133,7 +133,7 @@ These hold for every layout, set of options and series of inputs. Most of the cl
 - Nothing that a part does ends, strikes again or bends a sounding note that's held or latched. Nor does it change which keys are down or which notes are latched.
 - A part's new note sounds, and the part holds it, unless it needs a voice and every one is held or latched. Then no note changes.
 - A part's note sounds until that part stops it, it gives way, or you call `release_all`. Then the part no longer holds it, unless it starts it again. Striking a note again takes it from no part.
-- After `stop_part_note` or `stop_part`, just the player's notes and those that a part still holds sound on.
+- After `stop_part_note` or `stop_part`, just the player's notes and those that a part still holds sound on. The others end as `:released`, however many are sounding, and no note starts or bends.
 - A part's note is also the player's while it's held. It stays so for as long as a pedal or the latch then keeps it without a break.
 
 **Highlights**

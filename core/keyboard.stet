@@ -8,7 +8,7 @@ import ./layout { Layout, Slack }
 import ./parts { has_means_some_part_holds }
 import ./pitch { Pitch, Velocity }
 import ./sounds { Ending, Note, NoteEvent, NoteLimit }
-import ./stream { ends, ends_for, has_only_bends, is_playable, mentions, starts }
+import ./stream { ends, ends_for, has_only_bends, has_only_releases, is_playable, mentions, starts }
 import ./touch { Drag, Touch }
 import ./voices { Hold, Holder, Latch, Voices, Yielding }
 
@@ -386,6 +386,7 @@ pub fn Keyboard.start_part_note(
 pub fn Keyboard.stop_part_note(edit self, part: Int, pitch: Pitch) -> Changes {
   claim if (old self).is_at_rest() { @left_player_alone(old self, result.notes) }
   claim if (old self).is_at_rest() { @answered_stop(old self) }
+  claim if (old self).is_at_rest() { has_only_releases(result.notes) }
   claim every each: Pitch {
     every other: Int {
       @part_holds(other, each)
@@ -401,6 +402,7 @@ pub fn Keyboard.stop_part_note(edit self, part: Int, pitch: Pitch) -> Changes {
 pub fn Keyboard.stop_part(edit self, part: Int) -> Changes {
   claim if (old self).is_at_rest() { @left_player_alone(old self, result.notes) }
   claim if (old self).is_at_rest() { @answered_stop(old self) }
+  claim if (old self).is_at_rest() { has_only_releases(result.notes) }
   claim if (old self).is_at_rest() {
     every pitch: Pitch {
       every other: Int {

@@ -26,6 +26,10 @@ pub spec fn has_only_bends(events: [NoteEvent]) -> Bool {
   every event in events { event is :bend(_, _) }
 }
 
+pub spec fn has_only_releases(events: [NoteEvent]) -> Bool {
+  every event in events { event is :end(_, :released) }
+}
+
 // How many notes have started and not ended.
 pub spec fn voices_in_use(events: [NoteEvent]) -> Int {
   events.count(event => event is :start(_, _)) - events.count(event => event is :end(_, _))

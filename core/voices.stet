@@ -3,7 +3,7 @@
 import ./parts { Parts }
 import ./pitch { BendRange, Cents, Pitch, Velocity }
 import ./sounds { Ending, Note, NoteEvent, NoteLimit, Sounds }
-import ./stream { ends, ends_for, has_only_bends, mentions }
+import ./stream { ends, ends_for, has_only_bends, has_only_releases, mentions }
 
 pub type Holder = finger(Int) | letter(Text)
 
@@ -335,6 +335,7 @@ pub fn Voices.start_part_note(edit self, part: Int, pitch: Pitch, velocity: Velo
 // A note that isn't the player's ends with its last part, whatever the pedals do. No note resumes
 // in its place, since one only waits while the player holds every voice.
 pub fn Voices.stop_part_note(edit self, part: Int, pitch: Pitch) {
+  claim if has_only_releases(old @sounds.unsent) { has_only_releases(@sounds.unsent) }
   claim if (old self).is_settled() {
     @left_player_alone(old self) and @kept_players_notes(old self)
   }
@@ -353,6 +354,7 @@ pub fn Voices.stop_part_note(edit self, part: Int, pitch: Pitch) {
 }
 
 pub fn Voices.stop_part(edit self, part: Int) {
+  claim if has_only_releases(old @sounds.unsent) { has_only_releases(@sounds.unsent) }
   claim if (old self).is_settled() {
     @left_player_alone(old self) and @kept_players_notes(old self)
   }
@@ -366,6 +368,7 @@ pub fn Voices.stop_part(edit self, part: Int) {
   }
 
   for at, note in copy @sounds.notes {
+    invariant if has_only_releases(old @sounds.unsent) { has_only_releases(@sounds.unsent) }
     invariant if (old self).is_settled() { @is_settled() }
     invariant if (old self).is_settled() {
       @left_player_alone(old self) and @kept_players_notes(old self)

@@ -1,4 +1,4 @@
-import touchkeys { Changes, Options, Yielding }
+import touchkeys { Changes, NoteEvent, Options, Pitch, Yielding }
 import ./helpers { on_c, on_d, on_e, on_g, piano, tap }
 
 test "a part plays exact pitches, with or without a key, and only it can stop them" {
@@ -12,6 +12,18 @@ test "a part plays exact pitches, with or without a key, and only it can stop th
   expect keyboard.touch_up(1) == Changes {}
   expect keyboard.stop_part_note(2, 72) == Changes {}
   expect keyboard.stop_part(1).notes == [:end(72, :released), :end(36, :released)]
+}
+
+test "a part's stop releases its notes, however many are sounding" {
+  var keyboard = piano(each(Options {}, Options { max_notes: 6 }))
+  pitches: List<Pitch> = [60, 62, 64, 65, 67, 69]
+  for pitch in pitches {
+    expect keyboard.start_part_note(1, pitch).notes == [:start(pitch, 100)]
+  }
+
+  expect keyboard.stop_part_note(1, 64).notes == [:end(64, :released)]
+  expect keyboard.stop_part(1).notes
+    == pitches.filter(pitch => pitch != 64).map(pitch => NoteEvent.end(pitch, :released))
 }
 
 test "the sustain pedal keeps a part's note only while it's the player's too" {
