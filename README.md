@@ -103,6 +103,9 @@ Each note bends by itself, so to send bends over MIDI, give each note its own ch
 ## What's proved
 These hold for every layout, set of options and series of inputs. Most of the claims are on the methods in core/keyboard.stet, and those about whole sessions are in proved.stet. Here "held" by itself means by a finger or a computer key. A note's *rank* comes from its strongest keeper: from lowest to highest, a pedal, a part, the latch, and a finger or a computer key.
 
+**Settings**
+- A keyboard has just the layout and the options that `Keyboard.new` was given, and no input changes them. The rules below go by those.
+
 **Notes**
 - In a session that ends with `release_all`, every note that starts ends exactly once, whatever the octave does. A note bends or ends only while it's sounding, and never more than `max_notes` sound.
 - A note sounds only while a finger, a computer key, a pedal, the latch or a part keeps it. A finger or a computer key that lifts no longer holds anything.
@@ -144,7 +147,6 @@ The proofs are about calls that return. Passing a number outside its range panic
 ## What's only tested
 - Where the keys are drawn, which are black, a grid's pitches, and the size of the key width that the slack is counted in.
 - Which key each computer key plays, the default options, and the pitch names.
-- That `Keyboard.new` keeps the layout and the options that you give it. That's proved only of `max_notes`, and the other rules go by `keyboard.layout` and `keyboard.options`.
 - How far a note bends between whole keys, that a steady drag's bend never jumps or turns back, how fingers' bends add up, vibrato, and velocities.
 - That the bass rings through a run whose fingers overlap, and that leaving `spares_bass` off changes nothing.
 - Which note `yielding` picks within a rank or in the bass's place, `resumes`, when a note that the player doesn't hold is struck again, and the order in which notes end.

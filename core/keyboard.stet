@@ -6,7 +6,7 @@ import ./highlights {
 }
 import ./layout { Layout, Slack }
 import ./parts { has_means_some_part_holds }
-import ./pitch { Pitch, Velocity }
+import ./pitch { Cents, Pitch, Velocity }
 import ./sounds { Ending, Note, NoteEvent, NoteLimit }
 import ./stream { ends, ends_for, has_only_bends, has_only_releases, is_playable, mentions, starts }
 import ./touch { Drag, Touch }
@@ -106,6 +106,7 @@ pub type Keyboard {
 pub fn Keyboard.new(take layout: Layout, options: Options = Options {}) -> Keyboard {
   claim result.reported().is_empty() and result.is_at_rest() and result.is_untouched()
   claim result.latch() == :off and result.octave == 0
+  claim identical(result.layout, old layout) and identical(result.options, options)
 
   Options { max_notes, yielding, resumes, drag, spares_bass, .. } = options
   voices = Voices.new(max_notes, yielding, resumes, drag.bend_range(), spares_bass)
@@ -196,6 +197,11 @@ pub fn Keyboard.touch_move(edit self, finger: Int, point: Point) -> Changes {
   claim if is_wobble { @voices.differs_only_in_bends(old @voices) }
   claim if (old self).is_at_rest() and is_wobble {
     result.highlights.is_empty() and has_only_bends(result.notes)
+  }
+
+  // It bends by this keyboard's own layout and options.
+  claim if is_wobble and (old self).bend_of(finger, point) is some(cents) {
+    @voices.is_bent_by(:finger(finger), cents)
   }
 
   claim if (old self).is_at_rest() and @is_down(finger) and not is_wobble {
@@ -483,7 +489,10 @@ pub spec fn Keyboard.reported(self) -> [NoteEvent] { @voices.sounds.sent }
 pub spec fn Keyboard.is_at_rest(self) -> Bool {
   @voices.sounds.unsent.is_empty()
     and @voices.sounds.limit == @options.max_notes
+    and @voices.yielding == @options.yielding
     and @voices.spares_bass == @options.spares_bass
+    and @voices.resumes == @options.resumes
+    and @voices.bend_range == @options.drag.bend_range()
     and @voices.is_settled()
     and @voices.has_one_pitch_each()
     and @shows_what_sounds()
@@ -535,6 +544,11 @@ spec fn Keyboard.left_other_letters(self, before: Keyboard, code: Text) -> Bool 
 spec fn Keyboard.is_wobble(self, finger: Int, point: Point) -> Bool {
   @key_under(finger) is some(key)
     and (@options.drag is :bend(_, _) or @layout.is_within_slack(key, point, @options.slack))
+}
+
+// How far a finger would bend its note from a point.
+spec fn Keyboard.bend_of(self, finger: Int, point: Point) -> Cents? {
+  (try @touches.get(finger)).bend_at(point, @layout, @options.drag, @options.slack)
 }
 
 // The finger plays the key that's at a point, or nothing if there's none.

@@ -43,14 +43,18 @@ pub type Voices {
   pub readonly latch: Latch = :off,
   latched: Set<Pitch> = Set(),
   pub readonly parts: Parts = Parts.new(),
-  yielding: Yielding,
+  pub readonly yielding: Yielding,
   pub readonly spares_bass: Bool,
-  resumes: Bool,
-  bend_range: BendRange,
+  pub readonly resumes: Bool,
+  pub readonly bend_range: BendRange,
 }
   claim every method except [take_events] { @sounds.sent == old @sounds.sent }
   claim every method {
-    @sounds.limit == old @sounds.limit and @spares_bass == old @spares_bass
+    @sounds.limit == old @sounds.limit
+      and @yielding == old @yielding
+      and @spares_bass == old @spares_bass
+      and @resumes == old @resumes
+      and @bend_range == old @bend_range
   }
   claim every pub method {
     if (old self).is_settled() { @is_settled() }
@@ -248,6 +252,7 @@ pub fn Voices.release(edit self, holder: Holder) {
 // Sets how far a holder bends its note, if it's on a key.
 pub fn Voices.bend(edit self, holder: Holder, cents: Cents) {
   claim @differs_only_in_bends(old self)
+  claim @is_bent_by(holder, cents)
   claim if has_only_bends(old @sounds.unsent) { has_only_bends(@sounds.unsent) }
 
   edit hold = @holds.first_where(each => each.holder == holder) else return
@@ -937,6 +942,11 @@ spec fn Voices.spared_held_notes(self, before: Voices) -> Bool {
     @endings(hold.pitch) == before.endings(hold.pitch)
       and (if before.sounds.has(hold.pitch) { @sounds.has(hold.pitch) })
   }
+}
+
+// Whether this is a holder's bend, if it's on a key.
+pub spec fn Voices.is_bent_by(self, holder: Holder, cents: Cents) -> Bool {
+  not @has_holder(holder) or any hold in @holds { hold.holder == holder and hold.bend == cents }
 }
 
 // The same holders are on the same keys and pitches, and the same pitches sound.

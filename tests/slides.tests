@@ -19,6 +19,13 @@ test "with no slack, the note changes at the edge" {
   expect keyboard.touch_move(1, front(1.0)).notes == [:end(60, :released), :start(62, 100)]
 }
 
+test "a slack of several keys is kept in full" {
+  var keyboard = piano(Options { slack: 2.5 })
+  expect keyboard.touch_down(1, on_c).notes == [:start(60, 100)]
+  expect keyboard.touch_move(1, front(0.5 + 2.75)).notes == []
+  expect keyboard.touch_move(1, front(0.5 + 3.25)).notes == [:end(60, :released), :start(65, 100)]
+}
+
 test "a finger slides up a white key onto the black key that covers it" {
   var keyboard = piano()
   _ = keyboard.touch_down(1, front(0.9))
