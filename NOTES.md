@@ -2,9 +2,7 @@
 "The player" means fingers and computer keys. A "part" is played by the program.
 
 ## Open questions
-- **Should `spares_bass` outrank rule 5?** The ticket passes over the bass whatever needs the voice, but it doesn't lift rules 3, 5 and 8, and SPEC.md has the pedal's notes give way before a finger's. So those rules win: the bass still gives way when every other sounding note outranks it. Two things that the ticket asks for are lost by that.
-  - A pedalled bass doesn't survive a run whose fingers overlap on all the other voices, such as a legato run with two voices.
-  - A note that resumes still takes the bass's voice if the player has just let the bass go. A note only waits while every voice is held, so no other is on offer.
+None.
 
 ## Rules that must always hold
 1. Every note that starts ends exactly once, even if the octave shifts while it's held.
@@ -17,7 +15,7 @@
 8. Nothing that a part does ends, strikes again or bends a note that's already sounding, and that the player holds or has latched.
 9. A note that isn't the player's ends as soon as its last part stops it.
 10. Parts make no difference to a session that plays none.
-11. With `spares_bass`, the bass gives way only if every other sounding note outranks it by rule 5. So with at least two voices it rings through a pedalled run above it, however long, while the run leaves the pedal another note to give.
+11. With `spares_bass`, rule 5's ranks come first: when a note has to give way, it's the bass just if every other sounding note outranks it. So with at least two voices it rings through a pedalled run above it, however long, while the run leaves the pedal another note to give.
 12. `spares_bass` only chooses which note gives way, and never whether a new note gets a voice.
 13. Whatever the slack, a bending drag by a whole number of keys that's more than the slack bends by just that many times the cents per key, as far as the bend range.
 14. A bending drag within the slack doesn't bend, and as a finger moves steadily away, its bend never jumps or turns back.
@@ -40,6 +38,7 @@
 - A latched or sustained note that the octave shift leaves without a key sounds on with nothing lit, and can't be toggled off until the octave shifts back. `keyboard.notes()` still lists it.
 - With `resumes`, a waiting note sounds between a lost lift and that finger's next `touch_down`, as after `touch_cancel`. So one `Changes` can start it and make it yield.
 - The bass is the one lowest pitch that's sounding as a note has to give way, the player's or a part's. Bends don't count, nor does the note that's about to start. When it's spared, the note that `yielding` would pick next goes instead. It's released and struck again like any other.
+- With `resumes`, a waiting note takes a spared bass's voice if the player has just let the bass go. A note only waits while every voice is held, so no other is on offer.
 
 ### Parts
 - A part is named by any Int, and holds any number of exact pitches, which need no key and ignore the octave shift.

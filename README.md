@@ -85,7 +85,7 @@ fn lesson() {
 |-|-|-|
 | `max_notes` | `16` | How many notes may sound at once, from 1 to 128. The player's new note always sounds. Notes kept only by a pedal give way to it first, then parts' notes, then latched ones, and then held ones. A note ranks by its strongest keeper. |
 | `yielding` | `:oldest` | Which of those goes: `:oldest`, `:newest`, `:lowest`, `:highest` or `:quietest`. |
-| `spares_bass` | `false` | Whether `yielding` passes over the bass, so that the next note goes instead and a pedalled run keeps its root. The bass is the one lowest pitch that's sounding, the player's or a part's, not counting bends or the note that's about to start. It still gives way if every other note ranks above it, as when only the pedal keeps it and fingers hold the rest, or if the limit is 1. So a legato run needs three voices to leave it ringing. It's released and struck again as usual, and the option never decides whether a new note gets a voice. |
+| `spares_bass` | `false` | Whether `yielding` passes over the bass, so that the next note goes instead and a pedalled run keeps its root. The bass is the one lowest pitch that's sounding, the player's or a part's, not counting bends or the note that's about to start. It still gives way if every other note ranks above it, as when only the pedal keeps it and fingers hold the rest, or if the limit is 1. So a legato run needs three voices to leave it ringing, and each other note that a part or the latch keeps needs one more voice. It's released and struck again as usual, and the option never decides whether a new note gets a voice. |
 | `resumes` | `false` | Whether a note that gave way starts again when there's room, if the player still holds it. It may take a voice from a pedal, a part or the latch. It suits a synthesizer with one voice. |
 | `drag` | `:slide(vibrato: 0)` | With `:slide`, a finger plays each key that it slides onto, and a wobble bends the note by up to `vibrato` cents. With `:bend(cents_per_key: 200, max_cents: 200)`, it keeps its first note and [bends](#bends) it by moving sideways. |
 | `slack` | `0.2` | How far a finger may stray and still be wobbling, in key widths: beyond its key's edge for `:slide`, or from where it landed for `:bend`. Up and down, it's counted in a pad's height, or a quarter of a piano's. |

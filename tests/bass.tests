@@ -167,6 +167,22 @@ test "a pedal's bass still gives way before a part's note, a latched one or a he
   expect keyboard.touch_down(2, on_g).notes == [:end(60, :yielded), :start(67, 100)]
 }
 
+test "under a legato run, the bass needs one more voice for a part's note" {
+  var keyboard = pedalled(Options { ..sparing, max_notes: each(3, 4) })
+  expect tap(edit keyboard, on_c) == [:start(60, 100)]
+  expect keyboard.start_part_note(1, 72).notes == [:start(72, 100)]
+  expect keyboard.touch_down(1, on_e).notes == [:start(64, 100)]
+  if keyboard.options.max_notes == 3 {
+    expect keyboard.touch_down(2, on_g).notes == [:end(60, :yielded), :start(67, 100)]
+    return
+  }
+
+  expect keyboard.touch_down(2, on_g).notes == [:start(67, 100)]
+  expect keyboard.touch_up(1).notes == []
+  expect keyboard.touch_down(1, on_a).notes == [:end(64, :yielded), :start(69, 100)]
+  expect keyboard.highlights[0] == :sustained
+}
+
 test "a part takes the bass's voice if the player holds the others, and never a held one" {
   var keyboard = piano(Options { ..sparing, max_notes: 2 })
   _ = keyboard.start_part_note(1, 36)
