@@ -1,6 +1,6 @@
 // Drags a bending finger over pianos and grids of any width, with any slack.
 
-import touchkeys { BendRange, Cents, GridSize, Keyboard, Layout, Options, Pitch, Point, Slack }
+import touchkeys { BendRange, Cents, GridSize, Keyboard, Layout, Options, Point, Slack }
 
 type Shape = piano(white_keys: WhiteKeys) | grid(columns: GridSize)
 type WhiteKeys = Int where 1 <= it <= 75
@@ -16,11 +16,12 @@ data Setup {
 
 data Finger { keyboard: Keyboard, landing: Point, keys_across: Int, direction: Int }
 
+fn white_key_pitch(key: Int) -> Int { key / 7 * 12 + [0, 2, 4, 5, 7, 9, 11][key % 7] }
+
 // Puts a finger in the middle of a white key or a pad.
 fn Setup.land(self, slack: Slack) -> Finger {
   (layout, keys_across) = match @shape {
-    :piano(count) =>
-      (Layout.piano(0, (count - 1) / 7 * 12 + [0, 2, 4, 5, 7, 9, 11][(count - 1) % 7]), Int(count))
+    :piano(count) => (Layout.piano(0, white_key_pitch(count - 1)), Int(count))
     :grid(count) => (Layout.grid(1, count, 0), Int(count))
   }
 
