@@ -1,5 +1,5 @@
-import touchkeys { Keyboard, Layout, NoteEvent, Options, Point, Slack }
-import ./helpers { front, on_c, on_d, on_g, piano }
+import touchkeys { Changes, Keyboard, Layout, NoteEvent, Options, Point, Slack }
+import ./helpers { front, on_c, on_d, on_e, on_g, piano }
 
 const bending = Options { drag: :bend(cents_per_key: 200, max_cents: 700) }
 const with_vibrato = Options { drag: :slide(vibrato: 50) }
@@ -160,4 +160,21 @@ test "a point whose height isn't a number leaves a bend as it was" {
   _ = keyboard.touch_down(1, on_c)
   _ = keyboard.touch_move(1, on_d)
   expect keyboard.touch_move(1, Point { ..on_g, y: 0.0 / 0.0 }).notes == []
+}
+
+test "a bent note goes back in tune when it's latched" {
+  var keyboard = piano(bending)
+  _ = keyboard.set_latch(:chord)
+  _ = keyboard.touch_down(1, on_c)
+  expect keyboard.touch_move(1, on_e).notes == [:bend(60, 400)]
+  expect keyboard.touch_up(1).notes == [:bend(60, 0)]
+  expect keyboard.highlights[0] == :latched
+}
+
+test "a note that resumes takes the bend that its finger made while it waited" {
+  var keyboard = piano(Options { ..bending, max_notes: 1, resumes: true })
+  _ = keyboard.touch_down(1, on_c)
+  expect keyboard.touch_down(2, on_g).notes == [:end(60, :yielded), :start(67, 100)]
+  expect keyboard.touch_move(1, on_d) == Changes {}
+  expect keyboard.touch_up(2).notes == [:end(67, :released), :start(60, 100), :bend(60, 200)]
 }

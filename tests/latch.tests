@@ -1,4 +1,4 @@
-import touchkeys { Keyboard, Latch, NoteEvent, Options, Point, Yielding }
+import touchkeys { Changes, Keyboard, Latch, NoteEvent, Options, Point, Yielding }
 import ./helpers { on_c, on_d, on_e, on_g, piano, tap }
 
 test "one tap turns a note on, and the next turns it off" {
@@ -107,4 +107,28 @@ test "a kept note that the octave shift leaves without a key sounds on, and ligh
   expect keyboard.set_octave(1).notes == []
   expect keyboard.highlights.all(look => look == :off)
   expect keyboard.notes().map(note => note.pitch) == [60]
+}
+
+test "changing between the two kinds of latch keeps the latched notes" {
+  var keyboard = piano()
+  _ = keyboard.set_latch(:toggle)
+  expect tap(edit keyboard, on_c) == [:start(60, 100)]
+  expect tap(edit keyboard, on_e) == [:start(64, 100)]
+  expect keyboard.set_latch(:chord) == Changes {}
+  expect keyboard.set_latch(:toggle) == Changes {}
+  expect keyboard.touch_down(1, on_c).notes == []
+  expect keyboard.touch_up(1).notes == [:end(60, :released)]
+  _ = keyboard.set_latch(:chord)
+  expect keyboard.touch_down(1, on_g).notes == [:end(64, :released), :start(67, 100)]
+}
+
+test "turning the latch on catches a chord that's already held" {
+  var keyboard = piano()
+  expect keyboard.touch_down(1, on_c).notes == [:start(60, 100)]
+  expect keyboard.key_down("KeyD").notes == [:start(64, 100)]
+  _ = keyboard.set_latch(:chord)
+  expect keyboard.touch_up(1).notes == []
+  expect keyboard.key_up("KeyD").notes == []
+  expect keyboard.highlights[0] == :latched and keyboard.highlights[4] == :latched
+  expect keyboard.set_latch(:off).notes == [:end(60, :released), :end(64, :released)]
 }

@@ -108,3 +108,12 @@ test "a finger and a computer key share a note" {
   expect keyboard.touch_up(1).notes == []
   expect keyboard.key_up("KeyA").notes == [:end(60, :released)]
 }
+
+test "after releasing all, a key that never came up plays again, in the same octave" {
+  var keyboard = piano()
+  _ = keyboard.set_octave(1)
+  expect keyboard.key_down("KeyA").notes == [:start(72, 100)]
+  expect keyboard.release_all().notes == [:end(72, :released)]
+  expect keyboard.key_down("KeyA").notes == [:start(72, 100)]
+  expect keyboard.key_up("KeyA").notes == [:end(72, :released)]
+}

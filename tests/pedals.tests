@@ -1,5 +1,5 @@
 import touchkeys { Options, Yielding }
-import ./helpers { on_c, on_d, on_e, on_g, piano }
+import ./helpers { on_c, on_d, on_e, on_g, on_high_c, piano, tap }
 
 test "the sustain pedal keeps notes until it lifts, and then leaves those that are held" {
   var keyboard = piano()
@@ -83,4 +83,16 @@ test "releasing all ends each note once, whatever kept it, and late input does n
   expect keyboard.touch_move(1, on_g).notes == []
   expect keyboard.touch_up(1).notes == []
   expect keyboard.key_up("KeyG").notes == []
+}
+
+test "the sostenuto pedal keeps a pitch, and not a key, when the octave shifts" {
+  var keyboard = piano()
+  _ = keyboard.touch_down(1, on_c)
+  _ = keyboard.set_sostenuto(true)
+  expect keyboard.touch_up(1).notes == []
+  expect keyboard.set_octave(-1).notes == []
+  expect keyboard.highlights[0] == :off and keyboard.highlights[12] == :sustained
+  expect tap(edit keyboard, on_c) == [:start(48, 100), :end(48, :released)]
+  expect tap(edit keyboard, on_high_c) == [:end(60, :restruck), :start(60, 100)]
+  expect keyboard.set_sostenuto(false).notes == [:end(60, :released)]
 }

@@ -47,6 +47,14 @@ test "a slow slide along the back plays every semitone once" {
   expect keyboard.notes().is_empty()
 }
 
+test "a fast slide skips the keys in between, and keeps the finger's velocity" {
+  var keyboard = piano()
+  expect keyboard.touch_down(1, on_c, velocity: 70).notes == [:start(60, 70)]
+  slid = keyboard.touch_move(1, on_g)
+  expect slid.notes == [:end(60, :released), :start(67, 70)]
+  expect slid.highlights.map(change => (change.key, change.highlight)) == [(0, :off), (7, :pressed)]
+}
+
 test "a finger slides off the keys and back on" {
   var keyboard = piano()
   _ = keyboard.touch_down(1, on_c)

@@ -1,5 +1,5 @@
-import touchkeys { Keyboard, Layout, Options, Pitch }
-import ./helpers { front, on_c, on_d, on_high_c, piano }
+import touchkeys { Changes, Keyboard, Layout, Options, Pitch, Yielding }
+import ./helpers { front, on_c, on_d, on_e, on_g, on_high_c, piano }
 
 test "a finger starts the note under it, and ends it by lifting" {
   var keyboard = piano()
@@ -99,4 +99,12 @@ test "a waiting note resumes between a lost lift and that finger's next landing"
   _ = keyboard.touch_down(2, on_d)
   expect keyboard.touch_down(2, on_high_c).notes
     == [:end(62, :released), :start(60, 100), :end(60, :yielded), :start(72, 100)]
+}
+
+test "a note that a second finger joins keeps its age and its velocity" {
+  var keyboard = piano(Options { max_notes: 2, yielding: each(Yielding.oldest, Yielding.quietest) })
+  expect keyboard.touch_down(1, on_c, velocity: 30).notes == [:start(60, 30)]
+  expect keyboard.touch_down(2, on_e, velocity: 60).notes == [:start(64, 60)]
+  expect keyboard.touch_down(3, on_c, velocity: 127) == Changes {}
+  expect keyboard.touch_down(4, on_g).notes == [:end(60, :yielded), :start(67, 100)]
 }
