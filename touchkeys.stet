@@ -9,6 +9,7 @@ import ./core/geometry
 import ./core/highlights
 import ./core/keyboard
 import ./core/layout
+import ./core/options
 import ./core/pitch
 import ./core/sounds
 import ./core/touch
@@ -16,14 +17,14 @@ import ./core/voices
 
 // The instrument, and how it's set up.
 pub type Keyboard = keyboard.Keyboard
-pub type Options = keyboard.Options
+pub type Options = options.Options
 pub type Octave = keyboard.Octave
 pub type NoteLimit = sounds.NoteLimit
 pub type Drag = touch.Drag
 pub type BendRange = pitch.BendRange
 pub type Slack = layout.Slack
 pub type Latch = voices.Latch
-pub type Yielding = voices.Yielding
+pub type Yielding = options.Yielding
 
 // Where its keys are.
 pub type Layout = layout.Layout

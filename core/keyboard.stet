@@ -4,35 +4,19 @@ import ./geometry { Point }
 import ./highlights {
   Highlight, KeyHighlight, changed_highlights, highlights_for, key_look, lists_changes,
 }
-import ./layout { Layout, Slack }
+import ./layout { Layout }
+import ./options { Options }
 import ./parts { has_means_some_part_holds }
 import ./pitch { Cents, Pitch, Velocity }
-import ./sounds { Ending, Note, NoteEvent, NoteLimit }
-import ./stream { ends, ends_for, has_only_bends, has_only_releases, is_playable, mentions, starts }
-import ./touch { Drag, Touch }
-import ./voices { Hold, Holder, Latch, Voices, Yielding }
+import ./sounds { Ending, Note, NoteEvent }
+import ./stream { ends, ends_for, has_only_bends, has_only_releases, mentions, starts }
+import ./touch { Touch }
+import ./voices { Hold, Holder, Latch, Voices }
 
 const default_velocity = 100
 
 // Shifted by any more than this, no key would have a pitch.
 pub type Octave = Int where -10 <= it <= 10
-
-pub data Options {
-  // How many notes may sound at once.
-  max_notes: NoteLimit = 16,
-  yielding: Yielding = :oldest,
-  // Whether the lowest pitch that's sounding is passed over when a note has to give way. It still
-  // goes if every other note is needed more.
-  spares_bass: Bool = false,
-  // Whether a note that yielded while it was held starts again once there's room, as on a
-  // synthesizer with one voice. It's off by default, since a large chord would blip as its fingers
-  // lifted.
-  resumes: Bool = false,
-  drag: Drag = :slide(vibrato: 0),
-  // How far a finger may stray and still only be wobbling, in key widths. It's measured from the
-  // key's edge for a slide, and from where the finger landed for a bend.
-  slack: Slack = 0.2,
-}
 
 // What one input did.
 pub data Changes {
@@ -54,6 +38,8 @@ pub type Keyboard {
   letters_down: Set<Text> = Set(),
   voices: Voices,
 }
+  claim identical(@voices.options, @options)
+
   claim every pub method {
     if (old self).is_at_rest() { @is_at_rest() }
   }
@@ -108,10 +94,8 @@ pub fn Keyboard.new(take layout: Layout, options: Options = Options {}) -> Keybo
   claim result.latch() == :off and result.octave == 0
   claim identical(result.layout, old layout) and identical(result.options, options)
 
-  Options { max_notes, yielding, resumes, drag, spares_bass, .. } = options
-  voices = Voices.new(max_notes, yielding, resumes, drag.bend_range(), spares_bass)
   highlights = List.filled(layout.keys.size, Highlight.off)
-  Keyboard { layout, options, highlights, voices }
+  Keyboard { layout, options, highlights, voices: Voices.new(options) }
 }
 
 // Returns the notes that are sounding, with the oldest first.
@@ -488,11 +472,6 @@ pub spec fn Keyboard.reported(self) -> [NoteEvent] { @voices.sounds.sent }
 // This holds between inputs.
 pub spec fn Keyboard.is_at_rest(self) -> Bool {
   @voices.sounds.unsent.is_empty()
-    and @voices.sounds.limit == @options.max_notes
-    and @voices.yielding == @options.yielding
-    and @voices.spares_bass == @options.spares_bass
-    and @voices.resumes == @options.resumes
-    and @voices.bend_range == @options.drag.bend_range()
     and @voices.is_settled()
     and @voices.has_one_pitch_each()
     and @shows_what_sounds()

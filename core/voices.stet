@@ -1,8 +1,9 @@
 // Decides which notes sound, from what's holding them. It knows nothing of where the keys are.
 
+import ./options { Options }
 import ./parts { Parts }
 import ./pitch { BendRange, Cents, Pitch, Velocity }
-import ./sounds { Ending, Note, NoteEvent, NoteLimit, Sounds }
+import ./sounds { Ending, Note, NoteEvent, Sounds }
 import ./stream { ends, ends_for, has_only_bends, has_only_releases, mentions }
 
 pub type Holder = finger(Int) | letter(Text)
@@ -10,9 +11,6 @@ pub type Holder = finger(Int) | letter(Text)
 // A finger or a computer key that's down on a key. The pitch is fixed when it lands, so a later
 // octave shift can't change which note it lets go of.
 pub data Hold { holder: Holder, key: Size, pitch: Pitch, velocity: Velocity, bend: Cents = 0 }
-
-// Which note gives way at the limit, among those that are needed least. A tie goes to the oldest.
-pub type Yielding = oldest | newest | lowest | highest | quietest
 
 // Whether a note stays on when its finger lifts. A note that a finger only slides off never does.
 pub type Latch =
@@ -33,6 +31,7 @@ pub table Need | rank: Int {
 }
 
 pub type Voices {
+  pub readonly options: Options,
   pub readonly sounds: Sounds,
   // A hold stays here even if its note yields, so it counts again if the pitch is struck again.
   pub readonly holds: List<Hold> = [],
@@ -43,19 +42,10 @@ pub type Voices {
   pub readonly latch: Latch = :off,
   latched: Set<Pitch> = Set(),
   pub readonly parts: Parts = Parts.new(),
-  pub readonly yielding: Yielding,
-  pub readonly spares_bass: Bool,
-  pub readonly resumes: Bool,
-  pub readonly bend_range: BendRange,
 }
+  claim @sounds.limit == @options.max_notes
   claim every method except [take_events] { @sounds.sent == old @sounds.sent }
-  claim every method {
-    @sounds.limit == old @sounds.limit
-      and @yielding == old @yielding
-      and @spares_bass == old @spares_bass
-      and @resumes == old @resumes
-      and @bend_range == old @bend_range
-  }
+  claim every method { identical(@options, old @options) }
   claim every pub method {
     if (old self).is_settled() { @is_settled() }
   }
@@ -78,16 +68,10 @@ pub type Voices {
     if (old self).is_settled() { @followed_players_notes(old self) }
   }
 
-pub fn Voices.new(
-  limit: NoteLimit,
-  yielding: Yielding,
-  resumes: Bool = false,
-  bend_range: BendRange = 0,
-  spares_bass: Bool = false,
-) -> Voices {
+pub fn Voices.new(options: Options) -> Voices {
   claim result.is_settled()
 
-  Voices { sounds: Sounds.new(limit), yielding, spares_bass, resumes, bend_range }
+  Voices { options, sounds: Sounds.new(options.max_notes) }
 }
 
 pub fn Voices.has_holder(self, holder: Holder) -> Bool { @holds.any(hold => hold.holder == holder) }
@@ -169,7 +153,7 @@ pub fn Voices.press(edit self, hold: Hold) {
   prove @is_full_of_held_notes() or @spared_held_notes(before)
   prove @sounds.has(hold.pitch) and @only_made_room(before)
   prove @kept_bass(old self)
-  if @resumes { @resume() }
+  if @options.resumes { @resume() }
   prove @sounds.has(hold.pitch) and @only_made_room(before)
   prove @kept_bass(old self)
   @update_bends()
@@ -244,7 +228,7 @@ pub fn Voices.release(edit self, holder: Holder) {
   @holds.retain(hold => hold.holder != holder)
   @end_unneeded()
   prove @kept_bass(old self)
-  if @resumes { @resume() }
+  if @options.resumes { @resume() }
   prove @kept_bass(old self)
   @update_bends()
 }
@@ -334,7 +318,7 @@ pub fn Voices.start_part_note(edit self, part: Int, pitch: Pitch, velocity: Velo
   prove @left_player_alone(old self)
 
   // A finger whose note was silenced may be bending this pitch.
-  @update_bend(@sounds.notes.size - 1)
+  @update_bend(@sounds.notes.size - 1, @options.drag.bend_range())
 }
 
 // A note that isn't the player's ends with its last part, whatever the pedals do. No note resumes
@@ -527,7 +511,7 @@ fn Voices.least_needed(self) -> Size {
   claim every note in @sounds.notes { @rank(@sounds.notes[result].pitch) <= @rank(note.pitch) }
   claim not @must_spare(@sounds.notes[result].pitch)
 
-  spared = if @spares_bass { @bass() } else { none }
+  spared = if @options.spares_bass { @bass() } else { none }
   var least = 0
   for at in 1..@sounds.notes.size {
     invariant every note in @sounds.notes[..at] {
@@ -563,7 +547,7 @@ fn Voices.yields_before(self, newer_at: Size, older_at: Size, spared: Pitch?) ->
   if older.pitch == spared { return true }
   if newer.pitch == spared { return false }
 
-  match @yielding {
+  match @options.yielding {
     :oldest => false
     :newest => true
     :lowest => newer.pitch < older.pitch
@@ -635,12 +619,13 @@ fn Voices.update_bends(edit self) {
     every why: Ending { @ended(pitch, why) == (old self).ended(pitch, why) }
   }
 
-  for at in 0..@sounds.notes.size { @update_bend(at) }
+  range = @options.drag.bend_range()
+  for at in 0..@sounds.notes.size { @update_bend(at, range) }
 }
 
 // The bends of a note's holders add up, so the pitch doesn't flicker between two moving fingers,
 // and a note that no finger holds is back in tune.
-fn Voices.update_bend(edit self, at: Size) {
+fn Voices.update_bend(edit self, at: Size, range: BendRange) {
   claim same_pitches(@sounds.notes, old @sounds.notes)
   claim every other: Pitch {
     other == @sounds.notes[at].pitch
@@ -653,7 +638,7 @@ fn Voices.update_bend(edit self, at: Size) {
 
   pitch = @sounds.notes[at].pitch
   total = @holds.sum(hold => if hold.pitch == pitch { hold.bend } else { 0 })
-  @sounds.bend(at, total.clamp(-@bend_range, @bend_range))
+  @sounds.bend(at, total.clamp(-range, range))
 }
 
 // The claims above are written in terms of these definitions.
@@ -690,7 +675,7 @@ pub spec fn Voices.is_bass(self, pitch: Pitch) -> Bool {
 
 // Whether the option is on, this is the bass, and another note could go without outranking it.
 spec fn Voices.must_spare(self, pitch: Pitch) -> Bool {
-  @spares_bass
+  @options.spares_bass
     and @is_bass(pitch)
     and any note in @sounds.notes { note.pitch != pitch and @rank(note.pitch) <= @rank(pitch) }
 }
@@ -705,7 +690,7 @@ pub spec fn Voices.runs_above(self, bass: Pitch) -> Bool {
 // The option is on with two voices or more, and the bass sounds under a run that only the sustain
 // pedal keeps.
 pub spec fn Voices.rings_under_run(self, bass: Pitch) -> Bool {
-  @spares_bass
+  @options.spares_bass
     and @sounds.limit >= 2
     and @is_bass(bass)
     and @runs_above(bass)

@@ -1,3 +1,5 @@
+import ./options { Yielding }
+
 fn Voices.down(edit self, finger: Int, pitch: Pitch, velocity: Velocity = 100) -> List<NoteEvent> {
   @press(Hold { holder: :finger(finger), key: pitch, pitch, velocity })
   @take_events()
@@ -9,7 +11,7 @@ fn Voices.up(edit self, finger: Int) -> List<NoteEvent> {
 }
 
 test "a note held by two fingers lasts until both lift" {
-  var voices = Voices.new(4, :oldest)
+  var voices = Voices.new(Options { max_notes: 4 })
   expect voices.down(1, 60) == [:start(60, 100)]
   expect voices.down(2, 60) == []
   first = each(1, 2)
@@ -19,7 +21,7 @@ test "a note held by two fingers lasts until both lift" {
 }
 
 test "a finger that changes keys frees its own voice, and takes nobody else's" {
-  var voices = Voices.new(2, :oldest)
+  var voices = Voices.new(Options { max_notes: 2 })
   _ = voices.down(1, 48)
   _ = voices.down(2, 60)
   expect voices.down(2, 62) == [:end(60, :released), :start(62, 100)]
@@ -34,7 +36,7 @@ test "the developer chooses which note yields" {
     (Yielding.newest, 65),
   )
 
-  var voices = Voices.new(5, yielding)
+  var voices = Voices.new(Options { max_notes: 5, yielding })
   _ = voices.down(1, 62)
   _ = voices.down(2, 55)
   _ = voices.down(3, 72)
@@ -44,7 +46,7 @@ test "the developer chooses which note yields" {
 }
 
 test "a note that yielded doesn't end again when its finger lifts" {
-  var voices = Voices.new(1, :oldest)
+  var voices = Voices.new(Options { max_notes: 1 })
   _ = voices.down(1, 60)
   _ = voices.down(2, 62)
   expect voices.up(1) == []
@@ -52,7 +54,7 @@ test "a note that yielded doesn't end again when its finger lifts" {
 }
 
 test "a finger whose note yielded still holds that pitch if it's struck again" {
-  var voices = Voices.new(1, :oldest)
+  var voices = Voices.new(Options { max_notes: 1 })
   _ = voices.down(1, 60)
   _ = voices.down(2, 62)
   expect voices.down(3, 60) == [:end(62, :yielded), :start(60, 100)]
@@ -61,7 +63,7 @@ test "a finger whose note yielded still holds that pitch if it's struck again" {
 }
 
 test "held notes that yielded resume, newest first" {
-  var voices = Voices.new(1, :oldest, resumes: true)
+  var voices = Voices.new(Options { max_notes: 1, resumes: true })
   _ = voices.down(1, 60, velocity: 40)
   _ = voices.down(2, 62)
   _ = voices.down(3, 64)
@@ -71,7 +73,7 @@ test "held notes that yielded resume, newest first" {
 }
 
 test "a held note resumes in place of one that only the pedal keeps" {
-  var voices = Voices.new(1, :oldest, resumes: true)
+  var voices = Voices.new(Options { max_notes: 1, resumes: true })
   voices.set_sustain(true)
   _ = voices.down(1, 60)
   _ = voices.down(2, 62)
@@ -79,7 +81,7 @@ test "a held note resumes in place of one that only the pedal keeps" {
 }
 
 test "a slide doesn't let a waiting note in between its keys" {
-  var voices = Voices.new(1, :oldest, resumes: true)
+  var voices = Voices.new(Options { max_notes: 1, resumes: true })
   _ = voices.down(1, 48)
   _ = voices.down(2, 60)
   expect voices.down(2, 62) == [:end(60, :released), :start(62, 100)]
