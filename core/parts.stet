@@ -14,9 +14,9 @@ pub fn Parts.has(self, pitch: Pitch) -> Bool { @notes.has(pitch) }
 
 pub fn Parts.pitches(self) -> List<Pitch> { @notes.keys() }
 
-// Whether parts hold a note that isn't the player's, so that no pedal keeps it.
-pub fn Parts.has_alone(self, pitch: Pitch) -> Bool {
-  @notes.get(pitch) is some(note) and not note.is_players
+// Whether parts hold a note that's the player's too, so that a pedal may keep it.
+pub fn Parts.is_players(self, pitch: Pitch) -> Bool {
+  @notes.get(pitch) is some(note) and note.is_players
 }
 
 // `is_players` only counts for the first part on a pitch.
@@ -37,7 +37,7 @@ pub fn Parts.remove(edit self, part: Int, pitch: Pitch) {
       not @has(each) or (old self).has(each)
     } else {
       @has(each) == (old self).has(each)
-    }) and @has_alone(each) == ((old self).has_alone(each) and @has(each))
+    }) and @is_players(each) == ((old self).is_players(each) and @has(each))
   }
 
   edit note = @notes.get(pitch) else return

@@ -136,8 +136,8 @@ pub fn Voices.press(edit self, hold: Hold) {
     every pitch: Pitch {
       if @parts.has(pitch) {
         (pitch == hold.pitch or @is_sounding(pitch))
-          and @parts.has_alone(pitch)
-            != (@is_held(pitch) or ((old self).is_players(pitch) and @is_kept(pitch)))
+          and @parts.is_players(pitch)
+            == (@is_held(pitch) or ((old self).is_players(pitch) and @is_kept(pitch)))
       }
     }
   }
@@ -166,7 +166,7 @@ pub fn Voices.press(edit self, hold: Hold) {
   prove every pitch: Pitch {
     if @parts.has(pitch) {
       before.parts.has(pitch)
-        and @parts.has_alone(pitch) == before.parts.has_alone(pitch)
+        and @parts.is_players(pitch) == before.parts.is_players(pitch)
         and @is_kept(pitch) == before.is_kept(pitch)
         and @is_held(pitch) == before.is_held(pitch)
         and if before.is_sounding(pitch) { @is_sounding(pitch) }
@@ -399,7 +399,7 @@ fn Voices.is_under_pedal(self, pitch: Pitch) -> Bool {
 // A note is the player's from when the player holds it until no finger, computer key, latch or
 // pedal keeps it. Only a part can keep it sounding after that.
 pub fn Voices.is_players(self, pitch: Pitch) -> Bool {
-  @sounds.has(pitch) and not @parts.has_alone(pitch)
+  if @parts.has(pitch) { @parts.is_players(pitch) } else { @sounds.has(pitch) }
 }
 
 // A note that's under a finger is shared, and one that's toggled on is only touched to turn it off.
@@ -472,7 +472,7 @@ fn Voices.start(edit self, pitch: Pitch, velocity: Velocity) {
     prove @ended(loser, :yielded) > 0
     prove every other: Pitch {
       @parts.has(other) == ((old @parts).has(other) and other != loser)
-        and @parts.has_alone(other) == ((old @parts).has_alone(other) and other != loser)
+        and @parts.is_players(other) == ((old @parts).is_players(other) and other != loser)
     }
   }
 
@@ -572,7 +572,10 @@ fn Voices.end_unneeded(edit self) {
 
   claim if (old self).has_no_stuck_note() { identical(self, Voices { ..old self, parts: @parts }) }
   claim @knows_players_notes()
-  claim every pitch: Pitch { @parts.has_alone(pitch) == (old self).leaves_to_parts(pitch) }
+  claim every pitch: Pitch {
+    @parts.is_players(pitch) == (old self).should_be_players(pitch)
+  }
+
   claim every pitch: Pitch {
     @parts.has(pitch) == (old @parts).has(pitch)
       and if @parts.has(pitch) and (old self).is_sounding(pitch) { @is_sounding(pitch) }
@@ -591,21 +594,23 @@ fn Voices.end_unneeded(edit self) {
 // Once the player has let go of a part's note, a pedal that goes down later can't take it back.
 fn Voices.update_players_notes(edit self) {
   claim every pitch: Pitch { @parts.has(pitch) == (old @parts).has(pitch) }
-  claim every pitch: Pitch { @parts.has_alone(pitch) == (old self).leaves_to_parts(pitch) }
+  claim every pitch: Pitch {
+    @parts.is_players(pitch) == (old self).should_be_players(pitch)
+  }
 
   pitches = @parts.pitches()
   for at, pitch in pitches {
     invariant every each: Pitch { @parts.has(each) == (old @parts).has(each) }
     invariant every each: Pitch {
-      @parts.has_alone(each)
+      @parts.is_players(each)
         == if pitches[..at].has(each) {
-          (old self).leaves_to_parts(each)
+          (old self).should_be_players(each)
         } else {
-          (old @parts).has_alone(each)
+          (old @parts).is_players(each)
         }
     }
 
-    is_sustained = @is_under_pedal(pitch) and not @parts.has_alone(pitch)
+    is_sustained = @is_under_pedal(pitch) and @parts.is_players(pitch)
     @parts.set_players(pitch, @outranks_parts(pitch) or is_sustained)
   }
 }
@@ -762,19 +767,18 @@ pub spec fn Voices.is_settled(self) -> Bool {
 // somehow.
 spec fn Voices.knows_players_notes(self) -> Bool {
   every pitch: Pitch {
-    if @parts.has_alone(pitch) {
-      not @is_held_or_latched(pitch)
+    if @parts.is_players(pitch) {
+      @is_held_or_latched(pitch) or @is_kept(pitch)
     } else {
-      not @parts.has(pitch) or @is_held_or_latched(pitch) or @is_kept(pitch)
+      not (@parts.has(pitch) and @is_held_or_latched(pitch))
     }
   }
 }
 
-// Whether a part holds a pitch that nothing of the player's may keep.
-spec fn Voices.leaves_to_parts(self, pitch: Pitch) -> Bool {
+// Whether a part holds a note that should now count as the player's too.
+spec fn Voices.should_be_players(self, pitch: Pitch) -> Bool {
   @parts.has(pitch)
-    and not @is_held_or_latched(pitch)
-    and (@parts.has_alone(pitch) or not @is_kept(pitch))
+    and (@is_held_or_latched(pitch) or (@parts.is_players(pitch) and @is_kept(pitch)))
 }
 
 // No finger or computer key holds two pitches.
@@ -862,7 +866,7 @@ spec fn Voices.lost_only_yielded_notes(self, before: Voices) -> Bool {
         @parts.holds(part, pitch) == (before.parts.holds(part, pitch) and @parts.has(pitch))
       })
       and (if @parts.has(pitch) { @is_latched(pitch) == before.is_latched(pitch) })
-      and @parts.has_alone(pitch) == (before.parts.has_alone(pitch) and @parts.has(pitch))
+      and @parts.is_players(pitch) == (before.parts.is_players(pitch) and @parts.has(pitch))
       and if (@is_latched(pitch) or @parts.has(pitch)) and before.is_sounding(pitch) {
         @is_sounding(pitch)
       }
