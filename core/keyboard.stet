@@ -62,7 +62,7 @@ pub type Keyboard {
 
   // The player takes a note from a part only by making it yield.
   claim every pub method except [start_part_note, stop_part_note, stop_part, release_all] {
-    if (old self).is_at_rest() { @kept_parts(old self) }
+    if (old self).is_at_rest() { @reported_parts_losses(old self) }
   }
 
   // A spared bass rings through each input of a pedalled run, and so through a run of any length.
@@ -74,7 +74,7 @@ pub type Keyboard {
     stop_part,
     release_all,
   ] {
-    if (old self).is_at_rest() { @kept_bass(old self) }
+    if (old self).is_at_rest() { @reported_no_end_of_bass(old self) }
   }
 
   // Each control stays where the player put it.
@@ -125,13 +125,13 @@ pub fn Keyboard.touch_down(
 ) -> Changes {
   claim @others(:finger(finger)) == (old self).others(:finger(finger))
   claim if (old self).is_at_rest() {
-    @voices.is_full_of_held_notes() or spares(result.notes, @others(:finger(finger)))
+    @voices.is_full_of_held_notes() or ends_none_of(result.notes, @others(:finger(finger)))
   }
 
-  claim if (old self).is_at_rest() { shares(result.notes, @others(:finger(finger))) }
+  claim if (old self).is_at_rest() { restrikes_none_of(result.notes, @others(:finger(finger))) }
   claim if (old self).is_at_rest() { @has_reasons(result.notes, @others(:finger(finger))) }
   claim if (old self).is_at_rest() {
-    @kept_latch(old self, result.notes, @begins_chord(@others(:finger(finger))))
+    @latches_same_notes(old self, result.notes, @begins_chord(@others(:finger(finger))))
   }
 
   claim @is_down(finger) and @is_on_key_at(finger, point)
@@ -145,12 +145,12 @@ pub fn Keyboard.touch_down(
   @hold(:finger(finger), touch.key, velocity)
   prove @others(:finger(finger)) == released.holds
   proof if (old self).is_at_rest() {
-    reasons_last(old @voices, released, @voices, @others(:finger(finger)))
-    parts_last(old @voices, released, @voices)
+    end_reasons_survive_landing(old @voices, released, @voices, @others(:finger(finger)))
+    parts_see_one_input(old @voices, released, @voices)
     prove every pitch: Pitch {
       every part: Int {
         @part_holds(part, pitch)
-          == ((old self).part_holds(part, pitch) and @voices.ended(pitch, :yielded) == 0)
+          == ((old self).part_holds(part, pitch) and @voices.unsent_ends_for(pitch, :yielded) == 0)
       }
     }
   }
@@ -162,13 +162,13 @@ pub fn Keyboard.touch_down(
 pub fn Keyboard.touch_move(edit self, finger: Int, point: Point) -> Changes {
   claim @others(:finger(finger)) == (old self).others(:finger(finger))
   claim if (old self).is_at_rest() {
-    @voices.is_full_of_held_notes() or spares(result.notes, @others(:finger(finger)))
+    @voices.is_full_of_held_notes() or ends_none_of(result.notes, @others(:finger(finger)))
   }
 
-  claim if (old self).is_at_rest() { shares(result.notes, @others(:finger(finger))) }
+  claim if (old self).is_at_rest() { restrikes_none_of(result.notes, @others(:finger(finger))) }
   claim if (old self).is_at_rest() { @has_reasons(result.notes, @others(:finger(finger))) }
   claim if (old self).is_at_rest() {
-    @kept_latch(old self, result.notes, @begins_chord(old @voices.holds))
+    @latches_same_notes(old self, result.notes, @begins_chord(old @voices.holds))
   }
 
   claim @is_down(finger) == (old self).is_down(finger)
@@ -209,7 +209,7 @@ pub fn Keyboard.touch_move(edit self, finger: Int, point: Point) -> Changes {
 pub fn Keyboard.touch_up(edit self, finger: Int) -> Changes {
   claim not @is_down(finger) and @left_other_fingers(old self, finger)
   claim @voices.holds == (old self).others(:finger(finger))
-  claim if (old self).is_at_rest() { spares(result.notes, @voices.holds) }
+  claim if (old self).is_at_rest() { ends_none_of(result.notes, @voices.holds) }
   claim if (old self).is_at_rest() { @has_reasons(result.notes, @voices.holds) }
   claim if (old self).is_at_rest() { @answered_lift(old self, result.notes, :finger(finger)) }
 
@@ -226,9 +226,11 @@ pub fn Keyboard.touch_up(edit self, finger: Int) -> Changes {
 pub fn Keyboard.touch_cancel(edit self, finger: Int) -> Changes {
   claim not @is_down(finger) and @left_other_fingers(old self, finger)
   claim @voices.holds == (old self).others(:finger(finger))
-  claim if (old self).is_at_rest() { spares(result.notes, @voices.holds) }
+  claim if (old self).is_at_rest() { ends_none_of(result.notes, @voices.holds) }
   claim if (old self).is_at_rest() { @has_reasons(result.notes, @voices.holds) }
-  claim if (old self).is_at_rest() { @kept_latch(old self, result.notes, is_cleared: false) }
+  claim if (old self).is_at_rest() {
+    @latches_same_notes(old self, result.notes, is_cleared: false)
+  }
 
   _ = @touches.swap_remove(finger)
   @voices.release(:finger(finger))
@@ -240,13 +242,13 @@ pub fn Keyboard.touch_cancel(edit self, finger: Int) -> Changes {
 pub fn Keyboard.key_down(edit self, code: Str, velocity: Velocity = default_velocity) -> Changes {
   claim @others(:letter(code)) == (old self).others(:letter(code))
   claim if (old self).is_at_rest() {
-    @voices.is_full_of_held_notes() or spares(result.notes, @others(:letter(code)))
+    @voices.is_full_of_held_notes() or ends_none_of(result.notes, @others(:letter(code)))
   }
 
-  claim if (old self).is_at_rest() { shares(result.notes, @others(:letter(code))) }
+  claim if (old self).is_at_rest() { restrikes_none_of(result.notes, @others(:letter(code))) }
   claim if (old self).is_at_rest() { @has_reasons(result.notes, @others(:letter(code))) }
   claim if (old self).is_at_rest() {
-    @kept_latch(old self, result.notes, @begins_chord(old @voices.holds))
+    @latches_same_notes(old self, result.notes, @begins_chord(old @voices.holds))
   }
 
   claim @is_letter_down(code) or not @layout.letters.has(code)
@@ -269,7 +271,7 @@ pub fn Keyboard.key_down(edit self, code: Str, velocity: Velocity = default_velo
 pub fn Keyboard.key_up(edit self, code: Str) -> Changes {
   claim not @is_letter_down(code) and @left_other_letters(old self, code)
   claim @voices.holds == (old self).others(:letter(code))
-  claim if (old self).is_at_rest() { spares(result.notes, @voices.holds) }
+  claim if (old self).is_at_rest() { ends_none_of(result.notes, @voices.holds) }
   claim if (old self).is_at_rest() { @has_reasons(result.notes, @voices.holds) }
   claim if (old self).is_at_rest() { @answered_lift(old self, result.notes, :letter(code)) }
 
@@ -282,9 +284,9 @@ pub fn Keyboard.key_up(edit self, code: Str) -> Changes {
 pub fn Keyboard.set_sustain(edit self, is_down: Bool) -> Changes {
   claim @is_sustain_down() == is_down
   claim @voices.holds == old @voices.holds
-  claim if (old self).is_at_rest() { spares(result.notes, @voices.holds) }
+  claim if (old self).is_at_rest() { ends_none_of(result.notes, @voices.holds) }
   claim if (old self).is_at_rest() { @has_reasons(result.notes, @voices.holds) }
-  claim @kept_latch(old self, [], is_cleared: false)
+  claim @latches_same_notes(old self, [], is_cleared: false)
 
   @voices.set_sustain(is_down)
   @take_changes()
@@ -304,9 +306,9 @@ pub fn Keyboard.set_sostenuto(edit self, is_down: Bool) -> Changes {
   }
 
   claim @voices.holds == old @voices.holds
-  claim if (old self).is_at_rest() { spares(result.notes, @voices.holds) }
+  claim if (old self).is_at_rest() { ends_none_of(result.notes, @voices.holds) }
   claim if (old self).is_at_rest() { @has_reasons(result.notes, @voices.holds) }
-  claim @kept_latch(old self, [], is_cleared: false)
+  claim @latches_same_notes(old self, [], is_cleared: false)
 
   @voices.set_sostenuto(is_down)
   @take_changes()
@@ -316,9 +318,9 @@ pub fn Keyboard.set_sostenuto(edit self, is_down: Bool) -> Changes {
 pub fn Keyboard.set_latch(edit self, latch: Latch) -> Changes {
   claim @latch() == latch
   claim @voices.holds == old @voices.holds
-  claim if (old self).is_at_rest() { spares(result.notes, @voices.holds) }
+  claim if (old self).is_at_rest() { ends_none_of(result.notes, @voices.holds) }
   claim if (old self).is_at_rest() { @has_reasons(result.notes, @voices.holds) }
-  claim @kept_latch(old self, [], is_cleared: latch == :off)
+  claim @latches_same_notes(old self, [], is_cleared: latch == :off)
 
   @voices.set_latch(latch)
   @take_changes()
@@ -328,9 +330,9 @@ pub fn Keyboard.set_latch(edit self, latch: Latch) -> Changes {
 pub fn Keyboard.set_octave(edit self, octave: Octave) -> Changes {
   claim @octave == octave
   claim @voices.holds == old @voices.holds
-  claim if (old self).is_at_rest() { spares(result.notes, @voices.holds) }
+  claim if (old self).is_at_rest() { ends_none_of(result.notes, @voices.holds) }
   claim if (old self).is_at_rest() { @has_reasons(result.notes, @voices.holds) }
-  claim @kept_latch(old self, [], is_cleared: false)
+  claim @latches_same_notes(old self, [], is_cleared: false)
 
   @octave = octave
   @take_changes()
@@ -345,7 +347,7 @@ pub fn Keyboard.start_part_note(
   pitch: Pitch,
   velocity: Velocity = default_velocity,
 ) -> Changes {
-  claim if (old self).is_at_rest() { @left_player_alone(old self, result.notes) }
+  claim if (old self).is_at_rest() { @answered_part(old self, result.notes) }
   spec has_voice = (old @voices).is_sounding(pitch) or (old @voices).has_room_for_part()
   claim if has_voice { @part_holds(part, pitch) }
   claim if (old self).is_at_rest() and not has_voice {
@@ -374,7 +376,7 @@ pub fn Keyboard.start_part_note(
 
 // A part lets go of a pitch, however often it has started it.
 pub fn Keyboard.stop_part_note(edit self, part: Int, pitch: Pitch) -> Changes {
-  claim if (old self).is_at_rest() { @left_player_alone(old self, result.notes) }
+  claim if (old self).is_at_rest() { @answered_part(old self, result.notes) }
   claim if (old self).is_at_rest() { @answered_stop(old self) }
   claim if (old self).is_at_rest() { has_only_releases(result.notes) }
   claim every each: Pitch {
@@ -390,7 +392,7 @@ pub fn Keyboard.stop_part_note(edit self, part: Int, pitch: Pitch) -> Changes {
 
 // A part lets go of all its notes. Those that nothing else keeps end, oldest first.
 pub fn Keyboard.stop_part(edit self, part: Int) -> Changes {
-  claim if (old self).is_at_rest() { @left_player_alone(old self, result.notes) }
+  claim if (old self).is_at_rest() { @answered_part(old self, result.notes) }
   claim if (old self).is_at_rest() { @answered_stop(old self) }
   claim if (old self).is_at_rest() { has_only_releases(result.notes) }
   claim if (old self).is_at_rest() {
@@ -424,17 +426,17 @@ fn Keyboard.hold(edit self, holder: Holder, place: Size?, velocity: Velocity) {
   claim @others(holder) == (old self).others(holder)
   claim if place is some(key) { @plays(holder, key) } else { not @voices.has_holder(holder) }
   claim @voices.is_full_of_held_notes() or every other in @others(holder) {
-    @voices.endings(other.pitch) == (old @voices).endings(other.pitch)
+    @voices.unsent_ends(other.pitch) == (old @voices).unsent_ends(other.pitch)
   }
 
   claim @voices.restruck_none_of(@others(holder), old @voices)
   claim @voices.ended_with_reason(old @voices)
-  claim @kept_latch(old self, @voices.sounds.unsent, @begins_chord(old @voices.holds))
+  claim @latches_same_notes(old self, @voices.sounds.unsent, @begins_chord(old @voices.holds))
   claim @voices.yields_grew(old @voices)
-  claim @voices.kept_bass(old @voices)
+  claim @voices.bass_rang_on(old @voices)
   claim if (old @voices).is_settled() {
     @voices.is_settled()
-      and @voices.kept_parts(old @voices)
+      and @voices.parts_lost_only_yields(old @voices)
       and @voices.followed_players_notes(old @voices)
   }
 
@@ -486,7 +488,9 @@ spec fn Keyboard.is_untouched(self) -> Bool {
     and @letters_down.is_empty()
     and @voices.holds.is_empty()
     and not @is_sostenuto_down()
-    and every pitch: Pitch { not @voices.is_kept(pitch) and not @is_in_a_part(pitch) }
+    and every pitch: Pitch {
+      not @voices.is_pedalled_or_latched(pitch) and not @is_in_a_part(pitch)
+    }
 }
 
 spec fn Keyboard.shows_what_sounds(self) -> Bool {
@@ -553,7 +557,7 @@ spec fn Keyboard.part_holds(self, part: Int, pitch: Pitch) -> Bool {
 }
 
 // The parts hold what they held, apart from the notes that have since been reported as yielding.
-spec fn Keyboard.kept_parts(self, before: Keyboard) -> Bool {
+spec fn Keyboard.reported_parts_losses(self, before: Keyboard) -> Bool {
   every pitch: Pitch {
     every part: Int {
       @part_holds(part, pitch)
@@ -566,7 +570,7 @@ spec fn Keyboard.kept_parts(self, before: Keyboard) -> Bool {
 
 // A bass that rang under a run hasn't since been reported as ending, if the run has stayed above
 // it.
-spec fn Keyboard.kept_bass(self, before: Keyboard) -> Bool {
+spec fn Keyboard.reported_no_end_of_bass(self, before: Keyboard) -> Bool {
   every bass: Pitch {
     if before.voices.rings_under_run(bass) and @voices.runs_above(bass) {
       @voices.rings_under_run(bass) and ends(@reported(), bass) == ends(before.reported(), bass)
@@ -576,9 +580,9 @@ spec fn Keyboard.kept_bass(self, before: Keyboard) -> Bool {
 
 // The holds and the latch are as they were, and these events don't start, bend or end a note that
 // was sounding, and held or latched.
-spec fn Keyboard.left_player_alone(self, before: Keyboard, events: [NoteEvent]) -> Bool {
+spec fn Keyboard.answered_part(self, before: Keyboard, events: [NoteEvent]) -> Bool {
   @voices.holds == before.voices.holds
-    and @kept_latch(before, [], is_cleared: false)
+    and @latches_same_notes(before, [], is_cleared: false)
     and every pitch: Pitch {
       if before.voices.is_sounding(pitch) and before.voices.is_held_or_latched(pitch) {
         mentions(events, pitch) == 0
@@ -599,12 +603,12 @@ spec fn Keyboard.others(self, holder: Holder) -> [Hold] {
 }
 
 // These events end none of the notes of these holds.
-spec fn spares(events: [NoteEvent], holds: [Hold]) -> Bool {
+spec fn ends_none_of(events: [NoteEvent], holds: [Hold]) -> Bool {
   every hold in holds { ends(events, hold.pitch) == 0 }
 }
 
 // These events strike none of the notes of these holds again.
-spec fn shares(events: [NoteEvent], holds: [Hold]) -> Bool {
+spec fn restrikes_none_of(events: [NoteEvent], holds: [Hold]) -> Bool {
   every hold in holds { ends_for(events, hold.pitch, :restruck) == 0 }
 }
 
@@ -624,7 +628,12 @@ spec fn Keyboard.begins_chord(self, holds_before: [Hold]) -> Bool {
 }
 
 // The latch keeps the notes that it kept, or none if it's cleared.
-spec fn Keyboard.kept_latch(self, before: Keyboard, events: [NoteEvent], is_cleared: Bool) -> Bool {
+spec fn Keyboard.latches_same_notes(
+  self,
+  before: Keyboard,
+  events: [NoteEvent],
+  is_cleared: Bool,
+) -> Bool {
   every pitch: Pitch {
     @voices.latches(pitch, before.voices.is_latched(pitch) and not is_cleared, events)
   }
@@ -656,7 +665,12 @@ spec fn Keyboard.plays(self, holder: Holder, key: Size) -> Bool {
 }
 
 // The reasons for what a finger's lost lift ended still stand once that finger has landed.
-proof fn reasons_last(first: Voices, released: Voices, landed: Voices, holds: [Hold]) {
+proof fn end_reasons_survive_landing(
+  first: Voices,
+  released: Voices,
+  landed: Voices,
+  holds: [Hold],
+) {
   require first.sounds.unsent.is_empty(),
     released.ended_with_reason(first),
     landed.ended_with_reason(released)
@@ -665,13 +679,14 @@ proof fn reasons_last(first: Voices, released: Voices, landed: Voices, holds: [H
       any each in landed.holds { each.pitch == hold.pitch }
     }
 
-  require every pitch: Pitch { released.ended(pitch, :restruck) == 0 }
+  require every pitch: Pitch { released.unsent_ends_for(pitch, :restruck) == 0 }
   require every pitch: Pitch {
-    if landed.is_kept(pitch) { released.is_kept(pitch) }
+    if landed.is_pedalled_or_latched(pitch) { released.is_pedalled_or_latched(pitch) }
   }
 
   require every pitch: Pitch {
-    released.ended(pitch, :yielded) == 0 or landed.sounds.notes.size == landed.sounds.limit
+    released.unsent_ends_for(pitch, :yielded) == 0
+      or landed.sounds.notes.size == landed.sounds.limit
   }
 
   claim every pitch: Pitch {
@@ -682,8 +697,8 @@ proof fn reasons_last(first: Voices, released: Voices, landed: Voices, holds: [H
 }
 
 // To the parts, a finger's lost lift and its landing are like one input.
-proof fn parts_last(first: Voices, released: Voices, landed: Voices) {
-  require released.kept_parts(first), landed.kept_parts(released)
+proof fn parts_see_one_input(first: Voices, released: Voices, landed: Voices) {
+  require released.parts_lost_only_yields(first), landed.parts_lost_only_yields(released)
   require released.yields_grew(first), landed.yields_grew(released)
   require released.followed_players_notes(first), landed.followed_players_notes(released)
   require every hold in released.holds {
@@ -691,10 +706,10 @@ proof fn parts_last(first: Voices, released: Voices, landed: Voices) {
   }
 
   require every pitch: Pitch {
-    if landed.is_kept(pitch) { released.is_kept(pitch) }
+    if landed.is_pedalled_or_latched(pitch) { released.is_pedalled_or_latched(pitch) }
   }
 
-  claim landed.kept_parts(first) and landed.followed_players_notes(first)
+  claim landed.parts_lost_only_yields(first) and landed.followed_players_notes(first)
 
   prove every pitch: Pitch {
     if landed.parts.has(pitch) { released.parts.has(pitch) }

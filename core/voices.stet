@@ -61,7 +61,7 @@ pub type Voices {
     stop_part_note,
     stop_part,
   ] {
-    if (old self).is_settled() { @kept_parts(old self) }
+    if (old self).is_settled() { @parts_lost_only_yields(old self) }
   }
 
   claim every pub method {
@@ -98,7 +98,7 @@ pub fn Voices.press(edit self, hold: Hold) {
   claim @sounds.has(hold.pitch)
   claim @holds == (old @holds).filter(other => other.holder != hold.holder) + [hold]
   claim @is_full_of_held_notes() or every other in old @holds {
-    other.holder == hold.holder or @endings(other.pitch) == (old self).endings(other.pitch)
+    other.holder == hold.holder or @unsent_ends(other.pitch) == (old self).unsent_ends(other.pitch)
   }
 
   spec begins_chord = (old @latch) == :chord and (old @holds).is_empty()
@@ -109,7 +109,7 @@ pub fn Voices.press(edit self, hold: Hold) {
   claim @yields_grew(old self)
   claim @restruck_none_of(old @holds, old self)
   claim @ended_with_reason(old self)
-  claim @kept_bass(old self)
+  claim @bass_rang_on(old self)
 
   // One more finger neither frees a voice nor leaves a note to the pedals.
   spec is_one_more = not (old @holds).is_empty() and not (old self).has_holder(hold.holder)
@@ -123,43 +123,50 @@ pub fn Voices.press(edit self, hold: Hold) {
 
   @holds.retain(other => other.holder != hold.holder)
   @holds.push(hold)
-  @end_unneeded()
+  @settle_notes()
   prove every other in old @holds {
-    other.holder == hold.holder or @endings(other.pitch) == (old self).endings(other.pitch)
+    other.holder == hold.holder or @unsent_ends(other.pitch) == (old self).unsent_ends(other.pitch)
   }
 
   spec before = self
-  prove @kept_bass(old self)
-  prove if (old self).sounds_latched_notes() { @sounds_latched_notes_but(hold.pitch) }
+  prove @bass_rang_on(old self)
+  prove if (old self).sounds_latched_notes() {
+    every pitch: Pitch {
+      if @is_latched(pitch) and pitch != hold.pitch { @is_sounding(pitch) }
+    }
+  }
+
   prove @is_held(hold.pitch)
   prove if (old self).is_settled() {
     every pitch: Pitch {
       if @parts.has(pitch) {
         (pitch == hold.pitch or @is_sounding(pitch))
           and @parts.is_players(pitch)
-            == (@is_held(pitch) or ((old self).is_players(pitch) and @is_kept(pitch)))
+            == (@is_held(pitch)
+              or ((old self).is_players(pitch) and @is_pedalled_or_latched(pitch)))
       }
     }
   }
 
   prove every pitch: Pitch {
-    @ended(pitch, :yielded) == (old self).ended(pitch, :yielded)
-      and (pitch == hold.pitch or @ended(pitch, :restruck) == (old self).ended(pitch, :restruck))
-      and (@ended(pitch, :released) == (old self).ended(pitch, :released)
+    @unsent_ends_for(pitch, :yielded) == (old self).unsent_ends_for(pitch, :yielded)
+      and (pitch == hold.pitch
+        or @unsent_ends_for(pitch, :restruck) == (old self).unsent_ends_for(pitch, :restruck))
+      and (@unsent_ends_for(pitch, :released) == (old self).unsent_ends_for(pitch, :released)
         or @bears_out(pitch, :released, @holds))
   }
 
   if not @sounds.has(hold.pitch) { @start(hold.pitch, hold.velocity) }
-  prove @is_full_of_held_notes() or @spared_held_notes(before)
+  prove @is_full_of_held_notes() or @ended_no_held_note(before)
   prove @sounds.has(hold.pitch) and @only_made_room(before)
-  prove @kept_bass(old self)
+  prove @bass_rang_on(old self)
   if @options.resumes { @resume() }
   prove @sounds.has(hold.pitch) and @only_made_room(before)
-  prove @kept_bass(old self)
+  prove @bass_rang_on(old self)
   @update_bends()
   prove @sounds.has(hold.pitch) and @only_made_room(before)
   prove every pitch: Pitch {
-    @ended(pitch, :yielded) == (old self).ended(pitch, :yielded)
+    @unsent_ends_for(pitch, :yielded) == (old self).unsent_ends_for(pitch, :yielded)
       or @sounds.notes.size == @sounds.limit
   }
 
@@ -167,7 +174,7 @@ pub fn Voices.press(edit self, hold: Hold) {
     if @parts.has(pitch) {
       before.parts.has(pitch)
         and @parts.is_players(pitch) == before.parts.is_players(pitch)
-        and @is_kept(pitch) == before.is_kept(pitch)
+        and @is_pedalled_or_latched(pitch) == before.is_pedalled_or_latched(pitch)
         and @is_held(pitch) == before.is_held(pitch)
         and if before.is_sounding(pitch) { @is_sounding(pitch) }
     }
@@ -177,9 +184,9 @@ pub fn Voices.press(edit self, hold: Hold) {
 // Takes a holder off its key as a player means to, which the latch answers.
 pub fn Voices.lift(edit self, holder: Holder) {
   claim @holds == (old @holds).filter(hold => hold.holder != holder)
-  claim @spared_held_notes(old self)
+  claim @ended_no_held_note(old self)
   claim @ended_with_reason(old self)
-  claim @kept_bass(old self)
+  claim @bass_rang_on(old self)
   claim if (old self).has_one_pitch_each() {
     every pitch: Pitch {
       @latches(pitch, (old self).is_latched_by_lift(holder, pitch), @sounds.unsent)
@@ -201,24 +208,26 @@ pub fn Voices.lift(edit self, holder: Holder) {
 // Takes a holder off its key, if it's on one, and leaves the latch as it was.
 pub fn Voices.release(edit self, holder: Holder) {
   claim @holds == (old @holds).filter(hold => hold.holder != holder)
-  claim @spared_held_notes(old self)
+  claim @ended_no_held_note(old self)
   claim @ended_with_reason(old self)
   claim every pitch: Pitch {
     @latches(pitch, (old self).is_latched(pitch), @sounds.unsent)
   }
 
   claim @yields_grew(old self)
-  claim @kept_bass(old self)
+  claim @bass_rang_on(old self)
   claim if (old self).has_no_pedal_or_part_note() and not (old self).has_holder(holder) {
     @has_no_pedal_or_part_note()
   }
 
   claim every pitch: Pitch {
-    @ended(pitch, :restruck) == (old self).ended(pitch, :restruck)
+    @unsent_ends_for(pitch, :restruck) == (old self).unsent_ends_for(pitch, :restruck)
   }
 
   claim if @holds.is_empty() {
-    every pitch: Pitch { @ended(pitch, :yielded) == (old self).ended(pitch, :yielded) }
+    every pitch: Pitch {
+      @unsent_ends_for(pitch, :yielded) == (old self).unsent_ends_for(pitch, :yielded)
+    }
   }
 
   claim if (old self).has_no_stuck_note() and not (old self).has_holder(holder) {
@@ -226,10 +235,10 @@ pub fn Voices.release(edit self, holder: Holder) {
   }
 
   @holds.retain(hold => hold.holder != holder)
-  @end_unneeded()
-  prove @kept_bass(old self)
+  @settle_notes()
+  prove @bass_rang_on(old self)
   if @options.resumes { @resume() }
-  prove @kept_bass(old self)
+  prove @bass_rang_on(old self)
   @update_bends()
 }
 
@@ -246,26 +255,26 @@ pub fn Voices.bend(edit self, holder: Holder, cents: Cents) {
 
 pub fn Voices.set_sustain(edit self, is_down: Bool) {
   @is_sustain_down = is_down
-  @end_unneeded()
+  @settle_notes()
 }
 
 pub fn Voices.set_sostenuto(edit self, is_down: Bool) {
   // A pedal reports many positions on its way down, and only the first one catches notes.
   if is_down == @is_sostenuto_down() { return }
   @caught = if is_down { @holds.map(hold => hold.pitch) } else { none }
-  @end_unneeded()
+  @settle_notes()
 }
 
 pub fn Voices.set_latch(edit self, latch: Latch) {
   @latch = latch
   if latch == :off { @latched.clear() }
-  @end_unneeded()
+  @settle_notes()
 }
 
 // A part joins a note that the player holds or has latched, and strikes any other again. It does
 // nothing if it would need the voice of such a note.
 pub fn Voices.start_part_note(edit self, part: Int, pitch: Pitch, velocity: Velocity) {
-  claim @left_player_alone(old self)
+  claim @left_held_and_latched_alone(old self)
   claim if (old self).is_sounding(pitch) or (old self).has_room_for_part() {
     @parts.holds(part, pitch)
   } else {
@@ -278,14 +287,14 @@ pub fn Voices.start_part_note(edit self, part: Int, pitch: Pitch, velocity: Velo
       (other == part and each == pitch)
         or @parts.holds(other, each)
           == ((old @parts).holds(other, each)
-            and @ended(each, :yielded) == (old self).ended(each, :yielded))
+            and @unsent_ends_for(each, :yielded) == (old self).unsent_ends_for(each, :yielded))
     }
   }
 
   is_players = @is_held(pitch) or @is_players(pitch)
   if @sounds.find(pitch) is some(at) {
-    if not @outranks_parts(pitch) { @sounds.end(at, :restruck) }
-  } else if @sounds.is_full() and @outranks_parts(@sounds.notes[@least_needed()].pitch) {
+    if not @has_hold_or_latch(pitch) { @sounds.end(at, :restruck) }
+  } else if @sounds.is_full() and @has_hold_or_latch(@sounds.notes[@least_needed()].pitch) {
     return
   }
 
@@ -301,7 +310,7 @@ pub fn Voices.start_part_note(edit self, part: Int, pitch: Pitch, velocity: Velo
 
   if @sounds.has(pitch) { return }
   prove @has_room_for_part() and @parts.holds(part, pitch)
-  prove @left_player_alone(old self)
+  prove @left_held_and_latched_alone(old self)
   prove not ((old self).is_sounding(pitch) and (old self).is_held_or_latched(pitch))
   prove every other: Pitch {
     other == pitch or @is_sounding(other) == (old self).is_sounding(other)
@@ -315,7 +324,7 @@ pub fn Voices.start_part_note(edit self, part: Int, pitch: Pitch, velocity: Velo
 
   @start(pitch, velocity)
   prove if (old self).is_settled() { @is_settled() }
-  prove @left_player_alone(old self)
+  prove @left_held_and_latched_alone(old self)
 
   // A finger whose note was silenced may be bending this pitch.
   @update_bend(@sounds.notes.size - 1, @options.drag.bend_range())
@@ -326,7 +335,7 @@ pub fn Voices.start_part_note(edit self, part: Int, pitch: Pitch, velocity: Velo
 pub fn Voices.stop_part_note(edit self, part: Int, pitch: Pitch) {
   claim if has_only_releases(old @sounds.unsent) { has_only_releases(@sounds.unsent) }
   claim if (old self).is_settled() {
-    @left_player_alone(old self) and @kept_players_notes(old self)
+    @left_held_and_latched_alone(old self) and @has_same_players_notes(old self)
   }
 
   claim every each: Pitch {
@@ -345,7 +354,7 @@ pub fn Voices.stop_part_note(edit self, part: Int, pitch: Pitch) {
 pub fn Voices.stop_part(edit self, part: Int) {
   claim if has_only_releases(old @sounds.unsent) { has_only_releases(@sounds.unsent) }
   claim if (old self).is_settled() {
-    @left_player_alone(old self) and @kept_players_notes(old self)
+    @left_held_and_latched_alone(old self) and @has_same_players_notes(old self)
   }
 
   claim if (old self).is_settled() {
@@ -360,7 +369,7 @@ pub fn Voices.stop_part(edit self, part: Int) {
     invariant if has_only_releases(old @sounds.unsent) { has_only_releases(@sounds.unsent) }
     invariant if (old self).is_settled() { @is_settled() }
     invariant if (old self).is_settled() {
-      @left_player_alone(old self) and @kept_players_notes(old self)
+      @left_held_and_latched_alone(old self) and @has_same_players_notes(old self)
     }
 
     invariant every pitch: Pitch {
@@ -385,12 +394,12 @@ pub fn Voices.release_all(edit self) {
   @parts.clear()
   @is_sustain_down = false
   @caught = none
-  @end_unneeded()
+  @settle_notes()
 }
 
 pub fn Voices.take_events(edit self) -> List<NoteEvent> { @sounds.take_events() }
 
-fn Voices.outranks_parts(self, pitch: Pitch) -> Bool { @is_held(pitch) or @latched.has(pitch) }
+fn Voices.has_hold_or_latch(self, pitch: Pitch) -> Bool { @is_held(pitch) or @latched.has(pitch) }
 
 fn Voices.is_under_pedal(self, pitch: Pitch) -> Bool {
   @is_sustain_down or (@caught is some(pitches) and pitches.has(pitch))
@@ -405,7 +414,7 @@ pub fn Voices.is_players(self, pitch: Pitch) -> Bool {
 // A note that's under a finger is shared, and one that's toggled on is only touched to turn it off.
 // Any other that's still ringing is struck again.
 fn Voices.end_to_strike_again(edit self, pitch: Pitch) {
-  claim @spared_held_notes(old self)
+  claim @ended_no_held_note(old self)
   claim @ended_only_for(:restruck, old self)
   claim @restruck_none_of(@holds, old self)
   claim every other: Pitch {
@@ -417,7 +426,8 @@ fn Voices.end_to_strike_again(edit self, pitch: Pitch) {
     or (@sounds.notes.size == (old @sounds).notes.size - 1 and not @sounds.has(pitch))
   claim if (old self).has_no_stuck_note() { @has_no_stuck_note() }
   claim every other: Pitch {
-    other == pitch or @ended(other, :restruck) == (old self).ended(other, :restruck)
+    other == pitch
+      or @unsent_ends_for(other, :restruck) == (old self).unsent_ends_for(other, :restruck)
   }
 
   if @is_held(pitch) or (@latch == :toggle and @latched.has(pitch)) { return }
@@ -432,25 +442,27 @@ fn Voices.start(edit self, pitch: Pitch, velocity: Velocity) {
 
   claim @sounds.has(pitch) and @sounds.notes[@sounds.notes.size - 1].pitch == pitch
   claim if @is_held(pitch) and (old self).is_full_of_held_notes() { @is_full_of_held_notes() }
-  claim (old self).is_full_of_held_notes() or @spared_held_notes(old self)
+  claim (old self).is_full_of_held_notes() or @ended_no_held_note(old self)
   claim if @is_held(pitch) { @only_made_room(old self) }
   claim @ended_only_for(:yielded, old self)
-  claim @sounds.is_full()
-    or every other: Pitch { @ended(other, :yielded) == (old self).ended(other, :yielded) }
-  claim @lost_only_yielded_notes(old self) and @parts.has(pitch) == (old @parts).has(pitch)
+  claim @sounds.is_full() or every other: Pitch {
+    @unsent_ends_for(other, :yielded) == (old self).unsent_ends_for(other, :yielded)
+  }
+
+  claim @keepers_lost_only_yields(old self) and @parts.has(pitch) == (old @parts).has(pitch)
   claim every other: Pitch {
-    @ended(other, :yielded) == (old self).ended(other, :yielded)
+    @unsent_ends_for(other, :yielded) == (old self).unsent_ends_for(other, :yielded)
       or every note in (old @sounds).notes { (old self).rank(other) <= (old self).rank(note.pitch) }
   }
 
   claim every bass: Pitch {
-    if (old self).must_spare(bass) { @endings(bass) == (old self).endings(bass) }
+    if (old self).must_spare(bass) { @unsent_ends(bass) == (old self).unsent_ends(bass) }
   }
 
-  claim if @is_held(pitch) { @kept_bass(old self) }
+  claim if @is_held(pitch) { @bass_rang_on(old self) }
 
   claim if (old self).has_room_for_part() { identical(@latched, old @latched) }
-  claim if (old self).has_room_for_part() { @left_player_alone(old self) }
+  claim if (old self).has_room_for_part() { @left_held_and_latched_alone(old self) }
   claim @sounds.notes.size == min((old @sounds).notes.size + 1, @sounds.limit)
 
   if @sounds.is_full() {
@@ -469,7 +481,7 @@ fn Voices.start(edit self, pitch: Pitch, velocity: Velocity) {
     @sounds.end(at, :yielded)
     prove every note in @sounds.notes { note.pitch != loser }
     prove if (old self).has_no_pedal_or_part_note() { @has_no_pedal_or_part_note() }
-    prove @ended(loser, :yielded) > 0
+    prove @unsent_ends_for(loser, :yielded) > 0
     prove every other: Pitch {
       @parts.has(other) == ((old @parts).has(other) and other != loser)
         and @parts.is_players(other) == ((old @parts).is_players(other) and other != loser)
@@ -477,22 +489,22 @@ fn Voices.start(edit self, pitch: Pitch, velocity: Velocity) {
   }
 
   @sounds.start(pitch, velocity)
-  prove @lost_only_yielded_notes(old self)
+  prove @keepers_lost_only_yields(old self)
 }
 
 // Starts the notes that yielded and are still held, newest first, while there are voices that no
 // finger is using.
 fn Voices.resume(edit self) {
-  claim @spared_held_notes(old self)
+  claim @ended_no_held_note(old self)
   claim if (old self).is_full_of_held_notes() { @is_full_of_held_notes() }
   claim if (old self).has_no_stuck_note() { @has_no_stuck_note() }
   claim @only_made_room(old self)
   claim if @holds.is_empty() { identical(self, old self) }
-  claim @kept_bass(old self)
+  claim @bass_rang_on(old self)
 
   for at in reverse 0..@holds.size {
     invariant @only_made_room(old self)
-    invariant @kept_bass(old self)
+    invariant @bass_rang_on(old self)
 
     Hold { pitch, velocity, .. } = @holds[at]
     if @sounds.has(pitch) { continue }
@@ -556,9 +568,10 @@ fn Voices.yields_before(self, newer_at: Size, older_at: Size, spared: Pitch?) ->
   }
 }
 
-fn Voices.end_unneeded(edit self) {
+// Catches up with a change in the holds, the pedals or the latch.
+fn Voices.settle_notes(edit self) {
   claim terminates
-  claim @spared_held_notes(old self)
+  claim @ended_no_held_note(old self)
   claim every note in @sounds.notes { @need(note.pitch) is not none }
   claim @ended_only_for(:released, old self)
   claim every pitch: Pitch {
@@ -567,7 +580,8 @@ fn Voices.end_unneeded(edit self) {
 
   claim if (old self).has_no_pedal_or_part_note() { @has_no_pedal_or_part_note() }
   claim every pitch: Pitch {
-    @need(pitch) is none or @ended(pitch, :released) == (old self).ended(pitch, :released)
+    @need(pitch) is none
+      or @unsent_ends_for(pitch, :released) == (old self).unsent_ends_for(pitch, :released)
   }
 
   claim if (old self).has_no_stuck_note() { identical(self, Voices { ..old self, parts: @parts }) }
@@ -582,7 +596,10 @@ fn Voices.end_unneeded(edit self) {
   }
 
   @update_players_notes()
+  @end_unneeded()
+}
 
+fn Voices.end_unneeded(edit self) {
   var at = 0
   while at < @sounds.notes.size {
     decreases @sounds.notes.size - at
@@ -611,17 +628,19 @@ fn Voices.update_players_notes(edit self) {
     }
 
     is_sustained = @is_under_pedal(pitch) and @parts.is_players(pitch)
-    @parts.set_players(pitch, @outranks_parts(pitch) or is_sustained)
+    @parts.set_players(pitch, @has_hold_or_latch(pitch) or is_sustained)
   }
 }
 
 fn Voices.update_bends(edit self) {
   claim same_pitches(@sounds.notes, old @sounds.notes)
-  claim every pitch: Pitch { @endings(pitch) == (old self).endings(pitch) }
-  claim @kept_bass(old self)
+  claim every pitch: Pitch { @unsent_ends(pitch) == (old self).unsent_ends(pitch) }
+  claim @bass_rang_on(old self)
   claim if has_only_bends(old @sounds.unsent) { has_only_bends(@sounds.unsent) }
   claim every pitch: Pitch {
-    every why: Ending { @ended(pitch, why) == (old self).ended(pitch, why) }
+    every why: Ending {
+      @unsent_ends_for(pitch, why) == (old self).unsent_ends_for(pitch, why)
+    }
   }
 
   range = @options.drag.bend_range()
@@ -638,7 +657,9 @@ fn Voices.update_bend(edit self, at: Size, range: BendRange) {
   }
 
   claim every other: Pitch {
-    every why: Ending { @ended(other, why) == (old self).ended(other, why) }
+    every why: Ending {
+      @unsent_ends_for(other, why) == (old self).unsent_ends_for(other, why)
+    }
   }
 
   pitch = @sounds.notes[at].pitch
@@ -660,7 +681,7 @@ pub spec fn Voices.is_caught(self, pitch: Pitch) -> Bool {
 }
 
 // Whether a pedal or the latch keeps a note of this pitch.
-pub spec fn Voices.is_kept(self, pitch: Pitch) -> Bool {
+pub spec fn Voices.is_pedalled_or_latched(self, pitch: Pitch) -> Bool {
   @is_sustain_down or @is_caught(pitch) or @is_latched(pitch)
 }
 
@@ -706,11 +727,11 @@ pub spec fn Voices.rings_under_run(self, bass: Pitch) -> Bool {
 }
 
 // A bass that rang under a run in an earlier state hasn't ended, if the run has stayed above it.
-pub spec fn Voices.kept_bass(self, before: Voices) -> Bool {
+pub spec fn Voices.bass_rang_on(self, before: Voices) -> Bool {
   opaque
   every bass: Pitch {
     if before.rings_under_run(bass) and @runs_above(bass) {
-      @rings_under_run(bass) and @endings(bass) == before.endings(bass)
+      @rings_under_run(bass) and @unsent_ends(bass) == before.unsent_ends(bass)
     }
   }
 }
@@ -744,12 +765,9 @@ pub spec fn Voices.is_latched_by_lift(self, holder: Holder, pitch: Pitch) -> Boo
   @is_latched(pitch)
 }
 
-spec fn Voices.sounds_latched_notes(self) -> Bool { @sounds_latched_notes_but(-1) }
-
-// A latched note is silent for a moment while it's struck again.
-spec fn Voices.sounds_latched_notes_but(self, striking: Int) -> Bool {
+spec fn Voices.sounds_latched_notes(self) -> Bool {
   every pitch: Pitch {
-    if @is_latched(pitch) and pitch != striking { @is_sounding(pitch) }
+    if @is_latched(pitch) { @is_sounding(pitch) }
   }
 }
 
@@ -768,7 +786,7 @@ pub spec fn Voices.is_settled(self) -> Bool {
 spec fn Voices.knows_players_notes(self) -> Bool {
   every pitch: Pitch {
     if @parts.is_players(pitch) {
-      @is_held_or_latched(pitch) or @is_kept(pitch)
+      @is_held_or_latched(pitch) or @is_pedalled_or_latched(pitch)
     } else {
       not (@parts.has(pitch) and @is_held_or_latched(pitch))
     }
@@ -778,7 +796,8 @@ spec fn Voices.knows_players_notes(self) -> Bool {
 // Whether a part holds a note that should now count as the player's too.
 spec fn Voices.should_be_players(self, pitch: Pitch) -> Bool {
   @parts.has(pitch)
-    and (@is_held_or_latched(pitch) or (@parts.is_players(pitch) and @is_kept(pitch)))
+    and (@is_held_or_latched(pitch)
+      or (@parts.is_players(pitch) and @is_pedalled_or_latched(pitch)))
 }
 
 // No finger or computer key holds two pitches.
@@ -807,16 +826,16 @@ pub spec fn Voices.is_full_of_held_notes(self) -> Bool {
 }
 
 // How often the events that are waiting to be taken end a pitch.
-pub spec fn Voices.endings(self, pitch: Int) -> Int { ends(@sounds.unsent, pitch) }
+pub spec fn Voices.unsent_ends(self, pitch: Int) -> Int { ends(@sounds.unsent, pitch) }
 
-pub spec fn Voices.ended(self, pitch: Int, why: Ending) -> Int {
+pub spec fn Voices.unsent_ends_for(self, pitch: Int, why: Ending) -> Int {
   ends_for(@sounds.unsent, pitch, why)
 }
 
 // Whether this state bears out the reason that was given for ending a note.
 pub spec fn Voices.bears_out(self, pitch: Pitch, why: Ending, holds: [Hold]) -> Bool {
   match why {
-    :released => not @is_kept(pitch) and every hold in holds { hold.pitch != pitch }
+    :released => not @is_pedalled_or_latched(pitch) and every hold in holds { hold.pitch != pitch }
     :yielded => @sounds.notes.size == @sounds.limit
     :restruck => @is_held(pitch) and @is_sounding(pitch)
   }
@@ -825,7 +844,8 @@ pub spec fn Voices.bears_out(self, pitch: Pitch, why: Ending, holds: [Hold]) -> 
 pub spec fn Voices.ended_with_reason(self, before: Voices) -> Bool {
   every pitch: Pitch {
     every why: Ending {
-      @ended(pitch, why) == before.ended(pitch, why) or @bears_out(pitch, why, @holds)
+      @unsent_ends_for(pitch, why) == before.unsent_ends_for(pitch, why)
+        or @bears_out(pitch, why, @holds)
     }
   }
 }
@@ -833,14 +853,14 @@ pub spec fn Voices.ended_with_reason(self, before: Voices) -> Bool {
 spec fn Voices.ended_only_for(self, reason: Ending, before: Voices) -> Bool {
   every pitch: Pitch {
     every why: Ending {
-      why == reason or @ended(pitch, why) == before.ended(pitch, why)
+      why == reason or @unsent_ends_for(pitch, why) == before.unsent_ends_for(pitch, why)
     }
   }
 }
 
 pub spec fn Voices.restruck_none_of(self, holds: [Hold], before: Voices) -> Bool {
   every hold in holds {
-    @ended(hold.pitch, :restruck) == before.ended(hold.pitch, :restruck)
+    @unsent_ends_for(hold.pitch, :restruck) == before.unsent_ends_for(hold.pitch, :restruck)
   }
 }
 
@@ -851,17 +871,19 @@ spec fn Voices.only_made_room(self, before: Voices) -> Bool {
     and (if before.has_no_pedal_or_part_note() { @has_no_pedal_or_part_note() })
     and @yields_grew(before)
     and every pitch: Pitch {
-      (@sounds.is_full() or @ended(pitch, :yielded) == before.ended(pitch, :yielded))
+      (@sounds.is_full()
+          or @unsent_ends_for(pitch, :yielded) == before.unsent_ends_for(pitch, :yielded))
         and @latches(pitch, before.is_latched(pitch), @sounds.unsent)
     }
-    and @lost_only_yielded_notes(before)
+    and @keepers_lost_only_yields(before)
 }
 
 // The parts have lost just the notes that yielded, and what they or the latch still keep sounds on.
-spec fn Voices.lost_only_yielded_notes(self, before: Voices) -> Bool {
+spec fn Voices.keepers_lost_only_yields(self, before: Voices) -> Bool {
   every pitch: Pitch {
     @parts.has(pitch)
-        == (before.parts.has(pitch) and @ended(pitch, :yielded) == before.ended(pitch, :yielded))
+        == (before.parts.has(pitch)
+          and @unsent_ends_for(pitch, :yielded) == before.unsent_ends_for(pitch, :yielded))
       and (every part: Int {
         @parts.holds(part, pitch) == (before.parts.holds(part, pitch) and @parts.has(pitch))
       })
@@ -875,7 +897,7 @@ spec fn Voices.lost_only_yielded_notes(self, before: Voices) -> Bool {
 
 // Since an earlier state, the holds and the latch haven't changed, and nothing has happened to a
 // note that was sounding then, and held or latched.
-spec fn Voices.left_player_alone(self, before: Voices) -> Bool {
+spec fn Voices.left_held_and_latched_alone(self, before: Voices) -> Bool {
   @holds == before.holds and identical(@latched, before.latched) and every pitch: Pitch {
     if before.is_sounding(pitch) and before.is_held_or_latched(pitch) {
       mentions(@sounds.unsent, pitch) == mentions(before.sounds.unsent, pitch)
@@ -883,18 +905,18 @@ spec fn Voices.left_player_alone(self, before: Voices) -> Bool {
   }
 }
 
-spec fn Voices.kept_players_notes(self, before: Voices) -> Bool {
+spec fn Voices.has_same_players_notes(self, before: Voices) -> Bool {
   every pitch: Pitch { @is_players(pitch) == before.is_players(pitch) }
 }
 
 // The parts hold what they held in an earlier state, apart from the notes that have yielded.
-pub spec fn Voices.kept_parts(self, before: Voices) -> Bool {
+pub spec fn Voices.parts_lost_only_yields(self, before: Voices) -> Bool {
   opaque
   every pitch: Pitch {
     every part: Int {
       @parts.holds(part, pitch)
         == (before.parts.holds(part, pitch)
-          and @ended(pitch, :yielded) == before.ended(pitch, :yielded))
+          and @unsent_ends_for(pitch, :yielded) == before.unsent_ends_for(pitch, :yielded))
     }
   }
 }
@@ -905,7 +927,8 @@ pub spec fn Voices.followed_players_notes(self, before: Voices) -> Bool {
   opaque
   every pitch: Pitch {
     if @parts.has(pitch) {
-      @is_players(pitch) == (@is_held(pitch) or (before.is_players(pitch) and @is_kept(pitch)))
+      @is_players(pitch)
+        == (@is_held(pitch) or (before.is_players(pitch) and @is_pedalled_or_latched(pitch)))
     }
   }
 }
@@ -914,21 +937,25 @@ pub spec fn Voices.followed_players_notes(self, before: Voices) -> Bool {
 // only if that left every voice in use.
 spec fn Voices.only_struck(self, pitch: Pitch, before: Voices) -> Bool {
   every each: Pitch {
-    @ended(each, :released) == before.ended(each, :released)
-      and (each == pitch or @ended(each, :restruck) == before.ended(each, :restruck))
-      and (@sounds.is_full() or @ended(each, :yielded) == before.ended(each, :yielded))
+    @unsent_ends_for(each, :released) == before.unsent_ends_for(each, :released)
+      and (each == pitch
+        or @unsent_ends_for(each, :restruck) == before.unsent_ends_for(each, :restruck))
+      and (@sounds.is_full()
+        or @unsent_ends_for(each, :yielded) == before.unsent_ends_for(each, :yielded))
   }
 }
 
 // A yield that was waiting to be taken still is.
 pub spec fn Voices.yields_grew(self, before: Voices) -> Bool {
-  every pitch: Pitch { @ended(pitch, :yielded) >= before.ended(pitch, :yielded) }
+  every pitch: Pitch {
+    @unsent_ends_for(pitch, :yielded) >= before.unsent_ends_for(pitch, :yielded)
+  }
 }
 
 // No note that's held now has ended since an earlier state.
-spec fn Voices.spared_held_notes(self, before: Voices) -> Bool {
+spec fn Voices.ended_no_held_note(self, before: Voices) -> Bool {
   every hold in @holds {
-    @endings(hold.pitch) == before.endings(hold.pitch)
+    @unsent_ends(hold.pitch) == before.unsent_ends(hold.pitch)
       and (if before.sounds.has(hold.pitch) { @sounds.has(hold.pitch) })
   }
 }
