@@ -100,36 +100,35 @@ pub fn Voices.take_events(edit self) -> List<NoteEvent> { @sounds.take_events() 
 
 // Catches up with a change in the holds, the pedals or the latch.
 fn Voices.settle_notes(edit self) {
-  claim terminates
-  claim @ended_no_held_note(old self)
-  claim every note in @sounds.notes { @need(note.pitch) is not none }
-  claim @ended_only_for(:released, old self)
-  claim every pitch: Pitch {
-    if @is_latched(pitch) and (old self).is_sounding(pitch) { @is_sounding(pitch) }
-  }
-
-  claim if (old self).has_no_pedal_or_part_note() { @has_no_pedal_or_part_note() }
-  claim every pitch: Pitch {
-    @need(pitch) is none
-      or @unsent_ends_for(pitch, :released) == (old self).unsent_ends_for(pitch, :released)
-  }
-
   claim if (old self).has_no_stuck_note() { identical(self, Voices { ..old self, parts: @parts }) }
-  claim @knows_players_notes()
-  claim every pitch: Pitch {
-    @parts.is_players(pitch) == (old self).should_be_players(pitch)
-  }
-
-  claim every pitch: Pitch {
-    @parts.has(pitch) == (old @parts).has(pitch)
-      and if @parts.has(pitch) and (old self).is_sounding(pitch) { @is_sounding(pitch) }
-  }
+  claim @knows_players_notes() and @parts_hold_same_notes(old self)
 
   @update_players_notes()
   @end_unneeded()
 }
 
+// Releases the notes that nothing keeps, oldest first.
 fn Voices.end_unneeded(edit self) {
+  claim terminates
+  claim every note in @sounds.notes { @need(note.pitch) is not none }
+  claim @ended_only_for(:released, old self)
+  claim if (old self).has_no_stuck_note() { identical(self, old self) }
+
+  // The others sound on.
+  claim @ended_no_held_note(old self)
+  claim every pitch: Pitch {
+    if (@is_latched(pitch) or @parts.has(pitch)) and (old self).is_sounding(pitch) {
+      @is_sounding(pitch)
+    }
+  }
+
+  claim every pitch: Pitch {
+    @need(pitch) is none
+      or @unsent_ends_for(pitch, :released) == (old self).unsent_ends_for(pitch, :released)
+  }
+
+  claim if (old self).has_no_pedal_or_part_note() { @has_no_pedal_or_part_note() }
+
   var at = 0
   while at < @sounds.notes.size {
     decreases @sounds.notes.size - at

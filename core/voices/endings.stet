@@ -62,6 +62,12 @@ spec fn Voices.only_struck(self, pitch: Pitch, before: Voices) -> Bool {
   }
 }
 
+pub spec fn Voices.yielded_none(self, before: Voices) -> Bool {
+  every pitch: Pitch {
+    @unsent_ends_for(pitch, :yielded) == before.unsent_ends_for(pitch, :yielded)
+  }
+}
+
 // A yield that was waiting to be taken still is.
 pub spec fn Voices.yields_grew(self, before: Voices) -> Bool {
   every pitch: Pitch {

@@ -31,67 +31,8 @@ pub fn Voices.press(edit self, hold: Hold) {
       and if (old self).has_no_pedal_or_part_note() { @has_no_pedal_or_part_note() }
   }
 
-  @end_to_strike_again(hold.pitch)
-  if @latch == :chord and @holds.is_empty() { @latched.clear() }
-
-  @holds.retain(other => other.holder != hold.holder)
-  @holds.push(hold)
-  @settle_notes()
-  prove every other in old @holds {
-    other.holder == hold.holder or @unsent_ends(other.pitch) == (old self).unsent_ends(other.pitch)
-  }
-
-  spec before = self
-  prove @bass_rang_on(old self)
-  prove if (old self).sounds_latched_notes() {
-    every pitch: Pitch {
-      if @is_latched(pitch) and pitch != hold.pitch { @is_sounding(pitch) }
-    }
-  }
-
-  prove @is_held(hold.pitch)
-  prove if (old self).is_settled() {
-    every pitch: Pitch {
-      if @parts.has(pitch) {
-        (pitch == hold.pitch or @is_sounding(pitch))
-          and @parts.is_players(pitch)
-            == (@is_held(pitch)
-              or ((old self).is_players(pitch) and @is_pedalled_or_latched(pitch)))
-      }
-    }
-  }
-
-  prove every pitch: Pitch {
-    @unsent_ends_for(pitch, :yielded) == (old self).unsent_ends_for(pitch, :yielded)
-      and (pitch == hold.pitch
-        or @unsent_ends_for(pitch, :restruck) == (old self).unsent_ends_for(pitch, :restruck))
-      and (@unsent_ends_for(pitch, :released) == (old self).unsent_ends_for(pitch, :released)
-        or @bears_out(pitch, :released, @holds))
-  }
-
-  if not @sounds.has(hold.pitch) { @start(hold.pitch, hold.velocity) }
-  prove @is_full_of_held_notes() or @ended_no_held_note(before)
-  prove @sounds.has(hold.pitch) and @only_made_room(before)
-  prove @bass_rang_on(old self)
-  if @options.resumes { @resume() }
-  prove @sounds.has(hold.pitch) and @only_made_room(before)
-  prove @bass_rang_on(old self)
-  @update_bends()
-  prove @sounds.has(hold.pitch) and @only_made_room(before)
-  prove every pitch: Pitch {
-    @unsent_ends_for(pitch, :yielded) == (old self).unsent_ends_for(pitch, :yielded)
-      or @sounds.notes.size == @sounds.limit
-  }
-
-  prove every pitch: Pitch {
-    if @parts.has(pitch) {
-      before.parts.has(pitch)
-        and @parts.is_players(pitch) == before.parts.is_players(pitch)
-        and @is_pedalled_or_latched(pitch) == before.is_pedalled_or_latched(pitch)
-        and @is_held(pitch) == before.is_held(pitch)
-        and if before.is_sounding(pitch) { @is_sounding(pitch) }
-    }
-  }
+  @move_holder(hold)
+  @sound_pressed_note(hold)
 }
 
 // Takes a holder off its key as a player means to, which the latch answers.
@@ -107,14 +48,7 @@ pub fn Voices.lift(edit self, holder: Holder) {
   }
 
   pitch = @holds.first_where(hold => hold.holder == holder)?.pitch else return
-  is_last = not @holds.any(hold => hold.pitch == pitch and hold.holder != holder)
-  match @latch {
-    :off => {}
-    :toggle if not is_last => {}
-    :toggle if @latched.has(pitch) => _ = @latched.swap_remove(pitch)
-    :toggle | :chord => if @sounds.has(pitch) { @latched.add(pitch) }
-  }
-
+  @latch_for_lift(holder, pitch)
   @release(holder)
 }
 
@@ -137,11 +71,7 @@ pub fn Voices.release(edit self, holder: Holder) {
     @unsent_ends_for(pitch, :restruck) == (old self).unsent_ends_for(pitch, :restruck)
   }
 
-  claim if @holds.is_empty() {
-    every pitch: Pitch {
-      @unsent_ends_for(pitch, :yielded) == (old self).unsent_ends_for(pitch, :yielded)
-    }
-  }
+  claim if @holds.is_empty() { @yielded_none(old self) }
 
   claim if (old self).has_no_stuck_note() and not (old self).has_holder(holder) {
     @sounds.notes.size >= (old @sounds).notes.size
@@ -149,9 +79,69 @@ pub fn Voices.release(edit self, holder: Holder) {
 
   @holds.retain(hold => hold.holder != holder)
   @settle_notes()
-  prove @bass_rang_on(old self)
+  @resume_and_bend()
+}
+
+// The first half of a press, which ends notes and starts none.
+fn Voices.move_holder(edit self, hold: Hold) {
+  claim @holds == (old @holds).filter(other => other.holder != hold.holder) + [hold]
+  claim @is_held(hold.pitch) and @bass_rang_on(old self)
+  claim @restruck_none_of(old @holds, old self)
+  claim if (old self).has_no_stuck_note() { @has_no_stuck_note() }
+  claim every other in old @holds {
+    other.holder == hold.holder or @unsent_ends(other.pitch) == (old self).unsent_ends(other.pitch)
+  }
+
+  // Nothing yields, only the pressed pitch is struck again, and each release has its reason.
+  claim every pitch: Pitch {
+    @unsent_ends_for(pitch, :yielded) == (old self).unsent_ends_for(pitch, :yielded)
+      and (pitch == hold.pitch
+        or @unsent_ends_for(pitch, :restruck) == (old self).unsent_ends_for(pitch, :restruck))
+      and (@unsent_ends_for(pitch, :released) == (old self).unsent_ends_for(pitch, :released)
+        or @bears_out(pitch, :released, @holds))
+  }
+
+  // The latch's and the parts' notes sound on, except that the pressed one may be silent for now.
+  claim if (old self).sounds_latched_notes() {
+    every pitch: Pitch {
+      if @is_latched(pitch) and pitch != hold.pitch { @is_sounding(pitch) }
+    }
+  }
+
+  claim @parts_hold_same_notes(old self)
+  claim if (old self).is_settled() {
+    @followed_players_notes(old self) and every pitch: Pitch {
+      if @parts.has(pitch) and pitch != hold.pitch { @is_sounding(pitch) }
+    }
+  }
+
+  @end_to_strike_again(hold.pitch)
+  @unlatch_for_new_chord()
+  @holds.retain(other => other.holder != hold.holder)
+  @holds.push(hold)
+  @settle_notes()
+}
+
+// The second half of a press, which starts notes, and ends one only to take its voice.
+fn Voices.sound_pressed_note(edit self, hold: Hold) {
+  proved require @is_held(hold.pitch)
+  claim @sounds.has(hold.pitch) and @only_made_room(old self) and @bass_rang_on(old self)
+  claim @is_full_of_held_notes() or @ended_no_held_note(old self)
+  claim @sounds.notes.size == @sounds.limit or @yielded_none(old self)
+  claim if (old self).has_no_stuck_note() { @has_no_stuck_note() }
+
+  if not @sounds.has(hold.pitch) { @start(hold.pitch, hold.velocity) }
+  @resume_and_bend()
+}
+
+// Every change in the holds ends with this, since it may free a voice or change a note's bend.
+fn Voices.resume_and_bend(edit self) {
+  claim @only_made_room(old self) and @ended_no_held_note(old self) and @bass_rang_on(old self)
+  claim if (old self).is_full_of_held_notes() { @is_full_of_held_notes() }
+  claim if (old self).has_no_stuck_note() { @has_no_stuck_note() }
+  claim if @holds.is_empty() { @yielded_none(old self) }
+
   if @options.resumes { @resume() }
-  prove @bass_rang_on(old self)
   @update_bends()
 }
 

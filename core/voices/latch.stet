@@ -17,6 +17,22 @@ pub fn Voices.set_latch(edit self, latch: Latch) {
   @settle_notes()
 }
 
+// This comes before the holder leaves its pitch.
+fn Voices.latch_for_lift(edit self, holder: Holder, pitch: Pitch) {
+  is_last = not @holds.any(hold => hold.pitch == pitch and hold.holder != holder)
+  match @latch {
+    :off => {}
+    :toggle if not is_last => {}
+    :toggle if @latched.has(pitch) => _ = @latched.swap_remove(pitch)
+    :toggle | :chord => if @sounds.has(pitch) { @latched.add(pitch) }
+  }
+}
+
+// This comes before a holder lands on a key.
+fn Voices.unlatch_for_new_chord(edit self) {
+  if @latch == :chord and @holds.is_empty() { @latched.clear() }
+}
+
 fn Voices.has_hold_or_latch(self, pitch: Pitch) -> Bool { @is_held(pitch) or @latched.has(pitch) }
 
 // The claims are written in terms of these definitions.

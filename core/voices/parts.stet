@@ -163,6 +163,12 @@ spec fn Voices.left_held_and_latched_alone(self, before: Voices) -> Bool {
   }
 }
 
+spec fn Voices.parts_hold_same_notes(self, before: Voices) -> Bool {
+  every pitch: Pitch {
+    every part: Int { @parts.holds(part, pitch) == before.parts.holds(part, pitch) }
+  }
+}
+
 // The parts hold what they held in an earlier state, apart from the notes that have yielded.
 pub spec fn Voices.parts_lost_only_yields(self, before: Voices) -> Bool {
   opaque
