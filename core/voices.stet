@@ -4,7 +4,7 @@
 // with its code first and then the definitions that its claims use.
 
 part voices/holds, voices/pedals, voices/latch, voices/parts, voices/limit, voices/bends
-part voices/endings
+part voices/endings, proofs/voices
 
 import ./options { Options }
 import ./parts { Parts }

@@ -2,22 +2,18 @@
 
 part of voices
 
+// Starts a note, in place of the one that's needed least if no voice is free.
 fn Voices.start(edit self, pitch: Pitch, velocity: Velocity) {
   proved require not @sounds.has(pitch)
+  claim @sounds.has(pitch) and @sounds.notes[@sounds.notes.size - 1].pitch == pitch
+  claim @sounds.notes.size == min((old @sounds).notes.size + 1, @sounds.limit)
   claim if (old self).has_no_stuck_note() and (@is_held(pitch) or (old @parts).has(pitch)) {
     @has_no_stuck_note()
   }
 
-  claim @sounds.has(pitch) and @sounds.notes[@sounds.notes.size - 1].pitch == pitch
-  claim if @is_held(pitch) and (old self).is_full_of_held_notes() { @is_full_of_held_notes() }
-  claim (old self).is_full_of_held_notes() or @ended_no_held_note(old self)
-  claim if @is_held(pitch) { @only_made_room(old self) }
+  // A note ends only by yielding at the limit. It's of the lowest rank, and isn't a spared bass.
   claim @ended_only_for(:yielded, old self)
-  claim @sounds.is_full() or every other: Pitch {
-    @unsent_ends_for(other, :yielded) == (old self).unsent_ends_for(other, :yielded)
-  }
-
-  claim @keepers_lost_only_yields(old self) and @parts.has(pitch) == (old @parts).has(pitch)
+  claim @sounds.is_full() or @yielded_none(old self)
   claim every other: Pitch {
     @unsent_ends_for(other, :yielded) == (old self).unsent_ends_for(other, :yielded)
       or every note in (old @sounds).notes { (old self).rank(other) <= (old self).rank(note.pitch) }
@@ -27,37 +23,44 @@ fn Voices.start(edit self, pitch: Pitch, velocity: Velocity) {
     if (old self).must_spare(bass) { @unsent_ends(bass) == (old self).unsent_ends(bass) }
   }
 
-  claim if @is_held(pitch) { @bass_rang_on(old self) }
-
-  claim if (old self).has_room_for_part() { identical(@latched, old @latched) }
+  // What that means for the other notes' keepers.
+  claim @keepers_lost_only_yields(old self) and @parts.has(pitch) == (old @parts).has(pitch)
+  claim (old self).is_full_of_held_notes() or @ended_no_held_note(old self)
   claim if (old self).has_room_for_part() { @left_held_and_latched_alone(old self) }
-  claim @sounds.notes.size == min((old @sounds).notes.size + 1, @sounds.limit)
+  claim if @is_held(pitch) { @only_made_room(old self) }
+  claim if @is_held(pitch) { @bass_rang_on(old self) }
+  claim if @is_held(pitch) and (old self).is_full_of_held_notes() { @is_full_of_held_notes() }
 
-  if @sounds.is_full() {
-    at = @least_needed()
-    spec loser = @sounds.notes[at].pitch
+  if @sounds.is_full() { @give_way(@least_needed()) }
+  @sounds.start(pitch, velocity)
+}
 
-    // The run's one held pitch isn't sounding yet, so only the pedal keeps any note above its bass.
-    prove if @is_held(pitch) and @rings_under_run(loser) {
-      other = @sounds.notes[if at == 0 { 1 } else { 0 }].pitch
-      other != loser and @rank(other) == 0
-    }
+// The latch and the parts lose a note that gives way for good, but its holders stay on their keys.
+fn Voices.give_way(edit self, at: Size) {
+  require at < @sounds.notes.size
+  spec loser = (old @sounds).notes[at].pitch
+  claim not @is_sounding(loser) and @unsent_ends_for(loser, :yielded) > 0
+  claim not @parts.has(loser) and @keepers_lost_only_yields(old self)
 
-    prove not (@is_held(pitch) and @rings_under_run(loser))
-    _ = @latched.swap_remove(@sounds.notes[at].pitch)
-    @parts.lose(@sounds.notes[at].pitch)
-    @sounds.end(at, :yielded)
-    prove every note in @sounds.notes { note.pitch != loser }
-    prove if (old self).has_no_pedal_or_part_note() { @has_no_pedal_or_part_note() }
-    prove @unsent_ends_for(loser, :yielded) > 0
-    prove every other: Pitch {
-      @parts.has(other) == ((old @parts).has(other) and other != loser)
-        and @parts.is_players(other) == ((old @parts).is_players(other) and other != loser)
-    }
+  // Nothing happens to any other note.
+  claim every other: Pitch {
+    other == loser
+      or (@is_sounding(other) == (old self).is_sounding(other)
+        and @parts.has(other) == (old @parts).has(other)
+        and @is_latched(other) == (old self).is_latched(other)
+        and @unsent_ends(other) == (old self).unsent_ends(other)
+        and @unsent_ends_for(other, :yielded) == (old self).unsent_ends_for(other, :yielded))
   }
 
-  @sounds.start(pitch, velocity)
-  prove @keepers_lost_only_yields(old self)
+  claim @yields_grew(old self)
+  claim every note in @sounds.notes { (old self).is_sounding(note.pitch) }
+  claim if (old self).has_no_pedal_or_part_note() { @has_no_pedal_or_part_note() }
+  claim if not @is_held(loser) { @ended_no_held_note(old self) }
+  claim if not (old self).is_held_or_latched(loser) { @left_held_and_latched_alone(old self) }
+
+  _ = @latched.swap_remove(@sounds.notes[at].pitch)
+  @parts.lose(@sounds.notes[at].pitch)
+  @sounds.end(at, :yielded)
 }
 
 // Starts the notes that yielded and are still held, newest first, while there are voices that no
@@ -90,6 +93,13 @@ fn Voices.least_needed(self) -> Size {
   claim @is_held_or_latched(@sounds.notes[result].pitch) == @has_no_pedal_or_part_note()
   claim every note in @sounds.notes { @rank(@sounds.notes[result].pitch) <= @rank(note.pitch) }
   claim not @must_spare(@sounds.notes[result].pitch)
+  claim every pitch: Pitch {
+    if @sounds.is_full() and @is_held(pitch) and not @is_sounding(pitch) {
+      not @rings_under_run(@sounds.notes[result].pitch)
+    }
+  } by {
+    run_spares_its_bass(self, result, pitch)
+  }
 
   spared = if @options.spares_bass { @bass() } else { none }
   var least = 0

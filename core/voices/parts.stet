@@ -22,40 +22,58 @@ pub fn Voices.start_part_note(edit self, part: Int, pitch: Pitch, velocity: Velo
     }
   }
 
-  is_players = @is_held(pitch) or @is_players(pitch)
-  if @sounds.find(pitch) is some(at) {
-    if not @has_hold_or_latch(pitch) { @sounds.end(at, :restruck) }
-  } else if @sounds.is_full() and @has_hold_or_latch(@sounds.notes[@least_needed()].pitch) {
-    return
-  }
+  if not @has_voice_for_part(pitch) { return }
+  @add_part(part, pitch)
+  if not @sounds.has(pitch) { @sound_part_note(pitch, velocity) }
+}
 
-  @parts.add(part, pitch, is_players)
-  prove if (old self).is_settled() { @knows_players_notes() }
-  prove @ended_only_for(:restruck, old self)
-  prove every each: Pitch {
+// A note needs no new voice if it's sounding already.
+fn Voices.has_voice_for_part(self, pitch: Pitch) -> Bool {
+  claim result == (@is_sounding(pitch) or @has_room_for_part())
+
+  not @sounds.is_full()
+    or @sounds.has(pitch)
+    or not @has_hold_or_latch(@sounds.notes[@least_needed()].pitch)
+}
+
+// The first half of a part's start. It ends the pitch's note if that's to be struck again.
+fn Voices.add_part(edit self, part: Int, pitch: Pitch) {
+  claim @left_held_and_latched_alone(old self) and @ended_only_for(:restruck, old self)
+  claim @only_struck(pitch, old self)
+  claim every each: Pitch {
     every other: Int {
-      (other == part and each == pitch)
-        or @parts.holds(other, each) == (old @parts).holds(other, each)
+      @parts.holds(other, each)
+        == ((old @parts).holds(other, each) or (other == part and each == pitch))
     }
   }
 
-  if @sounds.has(pitch) { return }
-  prove @has_room_for_part() and @parts.holds(part, pitch)
-  prove @left_held_and_latched_alone(old self)
-  prove not ((old self).is_sounding(pitch) and (old self).is_held_or_latched(pitch))
-  prove every other: Pitch {
+  claim @is_sounding(pitch)
+    == ((old self).is_sounding(pitch) and (old self).is_held_or_latched(pitch))
+  claim every other: Pitch {
     other == pitch or @is_sounding(other) == (old self).is_sounding(other)
   }
 
-  prove if (old self).is_settled() {
-    every other: Pitch {
-      if other != pitch and (@is_latched(other) or @parts.has(other)) { @is_sounding(other) }
-    }
+  claim if (old self).is_settled() {
+    @has_no_stuck_note() and @knows_players_notes() and @followed_players_notes(old self)
   }
 
+  is_players = @is_held(pitch) or @is_players(pitch)
+  if @sounds.find(pitch) is some(at) and not @has_hold_or_latch(pitch) {
+    @sounds.end(at, :restruck)
+  }
+
+  @parts.add(part, pitch, is_players)
+}
+
+// The second half, for a note that the part didn't join.
+fn Voices.sound_part_note(edit self, pitch: Pitch, velocity: Velocity) {
+  proved require not @sounds.has(pitch) and @parts.has(pitch) and @has_room_for_part()
+  claim @is_sounding(pitch) and @parts.has(pitch)
+  claim @left_held_and_latched_alone(old self) and @keepers_lost_only_yields(old self)
+  claim @ended_only_for(:yielded, old self) and (@sounds.is_full() or @yielded_none(old self))
+  claim if (old self).has_no_stuck_note() { @has_no_stuck_note() }
+
   @start(pitch, velocity)
-  prove if (old self).is_settled() { @is_settled() }
-  prove @left_held_and_latched_alone(old self)
 
   // A finger whose note was silenced may be bending this pitch.
   @update_bend(@sounds.notes.size - 1, @options.drag.bend_range())
