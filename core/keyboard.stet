@@ -1,5 +1,7 @@
 // The instrument itself. It turns each input into holds on keys, and reports what changed.
 
+part keyboard/terms, proofs/keyboard
+
 import ./geometry { Point }
 import ./highlights {
   Highlight, KeyHighlight, changed_highlights, highlights_for, key_look, lists_changes,
@@ -464,256 +466,4 @@ fn Keyboard.take_changes(edit self) -> Changes {
   pitches = List.filled_by(@layout.keys.size, key => @pitch_of(key))
   before = replace(edit @highlights, highlights_for(pitches, @voices))
   Changes { notes: @voices.take_events(), highlights: changed_highlights(before, @highlights) }
-}
-
-// The claims above are written in terms of these definitions.
-
-// Every note event that this keyboard has returned.
-pub spec fn Keyboard.reported(self) -> [NoteEvent] { @voices.sounds.sent }
-
-// This holds between inputs.
-pub spec fn Keyboard.is_at_rest(self) -> Bool {
-  @voices.sounds.unsent.is_empty()
-    and @voices.is_settled()
-    and @voices.has_one_pitch_each()
-    and @shows_what_sounds()
-    and every hold in @voices.holds {
-      if hold.holder is :finger(finger) { @key_under(finger) == hold.key }
-    }
-}
-
-// Nothing is down, and nothing is kept.
-spec fn Keyboard.is_untouched(self) -> Bool {
-  @touches.is_empty()
-    and @letters_down.is_empty()
-    and @voices.holds.is_empty()
-    and not @is_sostenuto_down()
-    and every pitch: Pitch {
-      not @voices.is_pedalled_or_latched(pitch) and not @is_in_a_part(pitch)
-    }
-}
-
-spec fn Keyboard.shows_what_sounds(self) -> Bool {
-  @highlights.size == @layout.keys.size
-    and every key, highlight in @highlights { highlight == key_look(@voices, key, @pitch_now(key)) }
-}
-
-spec fn Keyboard.pitch_now(self, key: Int) -> Pitch? {
-  if not (0 <= key < @layout.keys.size) { return none }
-  pitch = @layout.keys[key].pitch + 12 * @octave
-  if 0 <= pitch <= 127 { Pitch(pitch) } else { none }
-}
-
-pub spec fn Keyboard.is_down(self, finger: Int) -> Bool { @touches.has(finger) }
-
-// The key that a finger is playing. It's none if the finger is off the keys, or isn't down.
-spec fn Keyboard.key_under(self, finger: Int) -> Size? { (try @touches.get(finger)).key }
-
-spec fn Keyboard.left_other_fingers(self, before: Keyboard, finger: Int) -> Bool {
-  every other: Int {
-    other == finger or identical(@touches.get(other), before.touches.get(other))
-  }
-}
-
-pub spec fn Keyboard.is_letter_down(self, code: Text) -> Bool { @letters_down.has(code) }
-
-spec fn Keyboard.left_other_letters(self, before: Keyboard, code: Text) -> Bool {
-  every other: Text {
-    other == code or @is_letter_down(other) == before.is_letter_down(other)
-  }
-}
-
-// Whether a finger keeps its key by moving to a point. One that bends always does.
-spec fn Keyboard.is_wobble(self, finger: Int, point: Point) -> Bool {
-  @key_under(finger) is some(key)
-    and (@options.drag is :bend(_, _) or @layout.is_within_slack(key, point, @options.slack))
-}
-
-// How far a finger would bend its note from a point.
-spec fn Keyboard.bend_of(self, finger: Int, point: Point) -> Cents? {
-  (try @touches.get(finger)).bend_at(point, @layout, @options.drag, @options.slack)
-}
-
-// The finger plays the key that's at a point, or nothing if there's none.
-spec fn Keyboard.is_on_key_at(self, finger: Int, point: Point) -> Bool {
-  place = @layout.key_at(point)
-  @key_under(finger) == place
-    and if place is some(key) {
-      @plays(:finger(finger), key)
-    } else {
-      not @voices.has_holder(:finger(finger))
-    }
-}
-
-// Whether a finger or a computer key is down for this pitch.
-pub spec fn Keyboard.is_held(self, pitch: Int) -> Bool {
-  any hold in @voices.holds { hold.pitch == pitch }
-}
-
-pub spec fn Keyboard.is_in_a_part(self, pitch: Pitch) -> Bool { @voices.parts.has(pitch) }
-
-spec fn Keyboard.part_holds(self, part: Int, pitch: Pitch) -> Bool {
-  @voices.parts.holds(part, pitch)
-}
-
-// The parts hold what they held, apart from the notes that have since been reported as yielding.
-spec fn Keyboard.reported_parts_losses(self, before: Keyboard) -> Bool {
-  every pitch: Pitch {
-    every part: Int {
-      @part_holds(part, pitch)
-        == (before.part_holds(part, pitch)
-          and ends_for(@reported(), pitch, :yielded)
-            == ends_for(before.reported(), pitch, :yielded))
-    }
-  }
-}
-
-// A bass that rang under a run hasn't since been reported as ending, if the run has stayed above
-// it.
-spec fn Keyboard.reported_no_end_of_bass(self, before: Keyboard) -> Bool {
-  every bass: Pitch {
-    if before.voices.rings_under_run(bass) and @voices.runs_above(bass) {
-      @voices.rings_under_run(bass) and ends(@reported(), bass) == ends(before.reported(), bass)
-    }
-  }
-}
-
-// The holds and the latch are as they were, and these events don't start, bend or end a note that
-// was sounding, and held or latched.
-spec fn Keyboard.answered_part(self, before: Keyboard, events: [NoteEvent]) -> Bool {
-  @voices.holds == before.voices.holds
-    and @latches_same_notes(before, [], is_cleared: false)
-    and every pitch: Pitch {
-      if before.voices.is_sounding(pitch) and before.voices.is_held_or_latched(pitch) {
-        mentions(events, pitch) == 0
-      }
-    }
-}
-
-// The notes that are left are just those that were the player's, and those that a part still holds.
-spec fn Keyboard.answered_stop(self, before: Keyboard) -> Bool {
-  every pitch: Pitch {
-    @voices.is_sounding(pitch) == (before.voices.is_players(pitch) or @is_in_a_part(pitch))
-  }
-}
-
-// The holds of every other finger and computer key.
-spec fn Keyboard.others(self, holder: Holder) -> [Hold] {
-  @voices.holds.filter(hold => hold.holder != holder)
-}
-
-// These events end none of the notes of these holds.
-spec fn ends_none_of(events: [NoteEvent], holds: [Hold]) -> Bool {
-  every hold in holds { ends(events, hold.pitch) == 0 }
-}
-
-// These events strike none of the notes of these holds again.
-spec fn restrikes_none_of(events: [NoteEvent], holds: [Hold]) -> Bool {
-  every hold in holds { ends_for(events, hold.pitch, :restruck) == 0 }
-}
-
-// These events release no note that a pedal, the latch or one of these holds keeps. A note yields
-// only if that leaves every voice in use, and one that's restruck sounds again.
-spec fn Keyboard.has_reasons(self, events: [NoteEvent], holds: [Hold]) -> Bool {
-  every pitch: Pitch {
-    every why: Ending {
-      ends_for(events, pitch, why) == 0 or @voices.bears_out(pitch, why, holds)
-    }
-  }
-}
-
-// Whether there's a hold under the :chord latch, where there were none just before.
-spec fn Keyboard.begins_chord(self, holds_before: [Hold]) -> Bool {
-  @latch() == :chord and holds_before.is_empty() and not @voices.holds.is_empty()
-}
-
-// The latch keeps the notes that it kept, or none if it's cleared.
-spec fn Keyboard.latches_same_notes(
-  self,
-  before: Keyboard,
-  events: [NoteEvent],
-  is_cleared: Bool,
-) -> Bool {
-  every pitch: Pitch {
-    @voices.latches(pitch, before.voices.is_latched(pitch) and not is_cleared, events)
-  }
-}
-
-spec fn Keyboard.answered_lift(
-  self,
-  before: Keyboard,
-  events: [NoteEvent],
-  holder: Holder,
-) -> Bool {
-  every pitch: Pitch {
-    @voices.latches(pitch, before.voices.is_latched_by_lift(holder, pitch), events)
-  }
-}
-
-// The holder holds nothing but this key's pitch in this octave. If that's in range, it does hold
-// it, and it's sounding.
-spec fn Keyboard.plays(self, holder: Holder, key: Size) -> Bool {
-  found = @layout.keys.get(key) else return not @voices.has_holder(holder)
-  pitch = found.pitch + 12 * @octave
-  (every hold in @voices.holds {
-    if hold.holder == holder { hold.key == key and hold.pitch == pitch }
-  })
-    and if 0 <= pitch <= 127 {
-      (any hold in @voices.holds { hold.holder == holder and hold.pitch == pitch })
-        and any note in @voices.sounds.notes { note.pitch == pitch }
-    }
-}
-
-// The reasons for what a finger's lost lift ended still stand once that finger has landed.
-proof fn end_reasons_survive_landing(
-  first: Voices,
-  released: Voices,
-  landed: Voices,
-  holds: [Hold],
-) {
-  require first.sounds.unsent.is_empty(),
-    released.ended_with_reason(first),
-    landed.ended_with_reason(released)
-  require holds == released.holds,
-    every hold in holds {
-      any each in landed.holds { each.pitch == hold.pitch }
-    }
-
-  require every pitch: Pitch { released.unsent_ends_for(pitch, :restruck) == 0 }
-  require every pitch: Pitch {
-    if landed.is_pedalled_or_latched(pitch) { released.is_pedalled_or_latched(pitch) }
-  }
-
-  require every pitch: Pitch {
-    released.unsent_ends_for(pitch, :yielded) == 0
-      or landed.sounds.notes.size == landed.sounds.limit
-  }
-
-  claim every pitch: Pitch {
-    every why: Ending {
-      ends_for(landed.sounds.unsent, pitch, why) == 0 or landed.bears_out(pitch, why, holds)
-    }
-  }
-}
-
-// To the parts, a finger's lost lift and its landing are like one input.
-proof fn parts_see_one_input(first: Voices, released: Voices, landed: Voices) {
-  require released.parts_lost_only_yields(first), landed.parts_lost_only_yields(released)
-  require released.yields_grew(first), landed.yields_grew(released)
-  require released.followed_players_notes(first), landed.followed_players_notes(released)
-  require every hold in released.holds {
-    any each in landed.holds { each.pitch == hold.pitch }
-  }
-
-  require every pitch: Pitch {
-    if landed.is_pedalled_or_latched(pitch) { released.is_pedalled_or_latched(pitch) }
-  }
-
-  claim landed.parts_lost_only_yields(first) and landed.followed_players_notes(first)
-
-  prove every pitch: Pitch {
-    if landed.parts.has(pitch) { released.parts.has(pitch) }
-  } by {
-    has_means_some_part_holds(landed.parts, pitch)
-  }
 }
