@@ -125,17 +125,13 @@ pub fn Keyboard.touch_down(
   point: Point,
   velocity: Velocity = default_velocity,
 ) -> Changes {
-  claim @others(:finger(finger)) == (old self).others(:finger(finger))
-  claim if (old self).is_at_rest() {
-    @voices.is_full_of_held_notes() or ends_none_of(result.notes, @others(:finger(finger)))
-  }
-
-  claim if (old self).is_at_rest() { restrikes_none_of(result.notes, @others(:finger(finger))) }
-  claim if (old self).is_at_rest() { @has_reasons(result.notes, @others(:finger(finger))) }
-  claim if (old self).is_at_rest() {
-    @latches_same_notes(old self, result.notes, @begins_chord(@others(:finger(finger))))
-  }
-
+  // A lost lift comes first, so this finger's own hold doesn't stop it from beginning a chord.
+  claim @answered_press(
+    old self,
+    result.notes,
+    :finger(finger),
+    @begins_chord(@others(:finger(finger))),
+  )
   claim @is_down(finger) and @is_on_key_at(finger, point)
   claim @left_other_fingers(old self, finger)
 
@@ -145,8 +141,11 @@ pub fn Keyboard.touch_down(
   touch = Touch.new(@layout, point, velocity)
   @touches[finger] = touch
   @hold(:finger(finger), touch.key, velocity)
-  prove @others(:finger(finger)) == released.holds
+
+  // The rules hold of the lift and the landing together, as they do of each.
   proof if (old self).is_at_rest() {
+    prove @others(:finger(finger)) == released.holds
+    prove @fingers_hold_their_keys()
     end_reasons_survive_landing(old @voices, released, @voices, @others(:finger(finger)))
     parts_see_one_input(old @voices, released, @voices)
     prove every pitch: Pitch {
@@ -162,17 +161,7 @@ pub fn Keyboard.touch_down(
 
 // A finger moves. It does nothing if the finger isn't down, as when a mouse only hovers.
 pub fn Keyboard.touch_move(edit self, finger: Int, point: Point) -> Changes {
-  claim @others(:finger(finger)) == (old self).others(:finger(finger))
-  claim if (old self).is_at_rest() {
-    @voices.is_full_of_held_notes() or ends_none_of(result.notes, @others(:finger(finger)))
-  }
-
-  claim if (old self).is_at_rest() { restrikes_none_of(result.notes, @others(:finger(finger))) }
-  claim if (old self).is_at_rest() { @has_reasons(result.notes, @others(:finger(finger))) }
-  claim if (old self).is_at_rest() {
-    @latches_same_notes(old self, result.notes, @begins_chord(old @voices.holds))
-  }
-
+  claim @answered_press(old self, result.notes, :finger(finger), @begins_chord(old @voices.holds))
   claim @is_down(finger) == (old self).is_down(finger)
   claim @left_other_fingers(old self, finger)
   claim if not @is_down(finger) { identical(self, old self) and result == Changes {} }
@@ -209,30 +198,18 @@ pub fn Keyboard.touch_move(edit self, finger: Int, point: Point) -> Changes {
 }
 
 pub fn Keyboard.touch_up(edit self, finger: Int) -> Changes {
+  claim @answered_lift(old self, result.notes, :finger(finger), may_latch: true)
   claim not @is_down(finger) and @left_other_fingers(old self, finger)
-  claim @voices.holds == (old self).others(:finger(finger))
-  claim if (old self).is_at_rest() { ends_none_of(result.notes, @voices.holds) }
-  claim if (old self).is_at_rest() { @has_reasons(result.notes, @voices.holds) }
-  claim if (old self).is_at_rest() { @answered_lift(old self, result.notes, :finger(finger)) }
 
   _ = @touches.swap_remove(finger)
   @voices.lift(:finger(finger))
-  prove every hold in @voices.holds {
-    hold.holder != :finger(finger) and (old @voices.holds).has(hold)
-  }
-
   @take_changes()
 }
 
 // The system took the touch away, say for a gesture of its own. It's a lift that latches nothing.
 pub fn Keyboard.touch_cancel(edit self, finger: Int) -> Changes {
+  claim @answered_lift(old self, result.notes, :finger(finger), may_latch: false)
   claim not @is_down(finger) and @left_other_fingers(old self, finger)
-  claim @voices.holds == (old self).others(:finger(finger))
-  claim if (old self).is_at_rest() { ends_none_of(result.notes, @voices.holds) }
-  claim if (old self).is_at_rest() { @has_reasons(result.notes, @voices.holds) }
-  claim if (old self).is_at_rest() {
-    @latches_same_notes(old self, result.notes, is_cleared: false)
-  }
 
   _ = @touches.swap_remove(finger)
   @voices.release(:finger(finger))
@@ -242,17 +219,7 @@ pub fn Keyboard.touch_cancel(edit self, finger: Int) -> Changes {
 // A computer key goes down. It does nothing if the key is only repeating, or if its code isn't in
 // the layout's letters.
 pub fn Keyboard.key_down(edit self, code: Str, velocity: Velocity = default_velocity) -> Changes {
-  claim @others(:letter(code)) == (old self).others(:letter(code))
-  claim if (old self).is_at_rest() {
-    @voices.is_full_of_held_notes() or ends_none_of(result.notes, @others(:letter(code)))
-  }
-
-  claim if (old self).is_at_rest() { restrikes_none_of(result.notes, @others(:letter(code))) }
-  claim if (old self).is_at_rest() { @has_reasons(result.notes, @others(:letter(code))) }
-  claim if (old self).is_at_rest() {
-    @latches_same_notes(old self, result.notes, @begins_chord(old @voices.holds))
-  }
-
+  claim @answered_press(old self, result.notes, :letter(code), @begins_chord(old @voices.holds))
   claim @is_letter_down(code) or not @layout.letters.has(code)
   claim @left_other_letters(old self, code)
   claim if not (old self).is_letter_down(code) and @layout.letters.get(code) is some(key) {
@@ -271,11 +238,8 @@ pub fn Keyboard.key_down(edit self, code: Str, velocity: Velocity = default_velo
 }
 
 pub fn Keyboard.key_up(edit self, code: Str) -> Changes {
+  claim @answered_lift(old self, result.notes, :letter(code), may_latch: true)
   claim not @is_letter_down(code) and @left_other_letters(old self, code)
-  claim @voices.holds == (old self).others(:letter(code))
-  claim if (old self).is_at_rest() { ends_none_of(result.notes, @voices.holds) }
-  claim if (old self).is_at_rest() { @has_reasons(result.notes, @voices.holds) }
-  claim if (old self).is_at_rest() { @answered_lift(old self, result.notes, :letter(code)) }
 
   _ = @letters_down.swap_remove(code)
   @voices.lift(:letter(code))
@@ -284,11 +248,8 @@ pub fn Keyboard.key_up(edit self, code: Str) -> Changes {
 
 // While the sustain pedal is down, every note rings on after it's let go.
 pub fn Keyboard.set_sustain(edit self, is_down: Bool) -> Changes {
+  claim @answered_control(old self, result.notes, clears_latch: false)
   claim @is_sustain_down() == is_down
-  claim @voices.holds == old @voices.holds
-  claim if (old self).is_at_rest() { ends_none_of(result.notes, @voices.holds) }
-  claim if (old self).is_at_rest() { @has_reasons(result.notes, @voices.holds) }
-  claim @latches_same_notes(old self, [], is_cleared: false)
 
   @voices.set_sustain(is_down)
   @take_changes()
@@ -296,6 +257,7 @@ pub fn Keyboard.set_sustain(edit self, is_down: Bool) -> Changes {
 
 // The sostenuto pedal sustains just the pitches that were held as it went down.
 pub fn Keyboard.set_sostenuto(edit self, is_down: Bool) -> Changes {
+  claim @answered_control(old self, result.notes, clears_latch: false)
   claim @is_sostenuto_down() == is_down
   claim every pitch: Pitch {
     @voices.is_caught(pitch)
@@ -307,22 +269,14 @@ pub fn Keyboard.set_sostenuto(edit self, is_down: Bool) -> Changes {
         })
   }
 
-  claim @voices.holds == old @voices.holds
-  claim if (old self).is_at_rest() { ends_none_of(result.notes, @voices.holds) }
-  claim if (old self).is_at_rest() { @has_reasons(result.notes, @voices.holds) }
-  claim @latches_same_notes(old self, [], is_cleared: false)
-
   @voices.set_sostenuto(is_down)
   @take_changes()
 }
 
 // Turning the latch off lets go of the notes that it keeps.
 pub fn Keyboard.set_latch(edit self, latch: Latch) -> Changes {
+  claim @answered_control(old self, result.notes, clears_latch: latch == :off)
   claim @latch() == latch
-  claim @voices.holds == old @voices.holds
-  claim if (old self).is_at_rest() { ends_none_of(result.notes, @voices.holds) }
-  claim if (old self).is_at_rest() { @has_reasons(result.notes, @voices.holds) }
-  claim @latches_same_notes(old self, [], is_cleared: latch == :off)
 
   @voices.set_latch(latch)
   @take_changes()
@@ -330,11 +284,8 @@ pub fn Keyboard.set_latch(edit self, latch: Latch) -> Changes {
 
 // Shifts the notes that are played from now on. Those that are sounding keep their pitches.
 pub fn Keyboard.set_octave(edit self, octave: Octave) -> Changes {
+  claim @answered_control(old self, result.notes, clears_latch: false)
   claim @octave == octave
-  claim @voices.holds == old @voices.holds
-  claim if (old self).is_at_rest() { ends_none_of(result.notes, @voices.holds) }
-  claim if (old self).is_at_rest() { @has_reasons(result.notes, @voices.holds) }
-  claim @latches_same_notes(old self, [], is_cleared: false)
 
   @octave = octave
   @take_changes()
@@ -349,7 +300,7 @@ pub fn Keyboard.start_part_note(
   pitch: Pitch,
   velocity: Velocity = default_velocity,
 ) -> Changes {
-  claim if (old self).is_at_rest() { @answered_part(old self, result.notes) }
+  claim @answered_part(old self, result.notes)
   spec has_voice = (old @voices).is_sounding(pitch) or (old @voices).has_room_for_part()
   claim if has_voice { @part_holds(part, pitch) }
   claim if (old self).is_at_rest() and not has_voice {
@@ -378,9 +329,7 @@ pub fn Keyboard.start_part_note(
 
 // A part lets go of a pitch, however often it has started it.
 pub fn Keyboard.stop_part_note(edit self, part: Int, pitch: Pitch) -> Changes {
-  claim if (old self).is_at_rest() { @answered_part(old self, result.notes) }
-  claim if (old self).is_at_rest() { @answered_stop(old self) }
-  claim if (old self).is_at_rest() { has_only_releases(result.notes) }
+  claim @answered_part(old self, result.notes) and @answered_stop(old self, result.notes)
   claim every each: Pitch {
     every other: Int {
       @part_holds(other, each)
@@ -394,9 +343,7 @@ pub fn Keyboard.stop_part_note(edit self, part: Int, pitch: Pitch) -> Changes {
 
 // A part lets go of all its notes. Those that nothing else keeps end, oldest first.
 pub fn Keyboard.stop_part(edit self, part: Int) -> Changes {
-  claim if (old self).is_at_rest() { @answered_part(old self, result.notes) }
-  claim if (old self).is_at_rest() { @answered_stop(old self) }
-  claim if (old self).is_at_rest() { has_only_releases(result.notes) }
+  claim @answered_part(old self, result.notes) and @answered_stop(old self, result.notes)
   claim if (old self).is_at_rest() {
     every pitch: Pitch {
       every other: Int {
@@ -427,6 +374,10 @@ pub fn Keyboard.release_all(edit self) -> Changes {
 fn Keyboard.hold(edit self, holder: Holder, place: Size?, velocity: Velocity) {
   claim @others(holder) == (old self).others(holder)
   claim if place is some(key) { @plays(holder, key) } else { not @voices.has_holder(holder) }
+  claim every each in @voices.holds {
+    if each.holder == holder { each.key == place } else { (old @voices.holds).has(each) }
+  }
+
   claim @voices.is_full_of_held_notes() or every other in @others(holder) {
     @voices.unsent_ends(other.pitch) == (old @voices).unsent_ends(other.pitch)
   }

@@ -96,12 +96,22 @@ pub fn Voices.release_all(edit self) {
   @settle_notes()
 }
 
-pub fn Voices.take_events(edit self) -> List<NoteEvent> { @sounds.take_events() }
+pub fn Voices.take_events(edit self) -> List<NoteEvent> {
+  // This carries the claims about unsent events over to those that have been reported.
+  claim every pitch: Pitch {
+    ends(@sounds.sent, pitch) == ends(old @sounds.sent, pitch) + (old self).unsent_ends(pitch)
+      and ends_for(@sounds.sent, pitch, :yielded)
+        == ends_for(old @sounds.sent, pitch, :yielded) + (old self).unsent_ends_for(pitch, :yielded)
+  }
+
+  @sounds.take_events()
+}
 
 // Catches up with a change in the holds, the pedals or the latch.
 fn Voices.settle_notes(edit self) {
   claim if (old self).has_no_stuck_note() { identical(self, Voices { ..old self, parts: @parts }) }
   claim @knows_players_notes() and @parts_hold_same_notes(old self)
+  claim @ended_no_held_note(old self) and @ended_with_reason(old self)
 
   @update_players_notes()
   @end_unneeded()

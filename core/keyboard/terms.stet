@@ -14,9 +14,13 @@ pub spec fn Keyboard.is_at_rest(self) -> Bool {
     and @voices.is_settled()
     and @voices.has_one_pitch_each()
     and @shows_what_sounds()
-    and every hold in @voices.holds {
-      if hold.holder is :finger(finger) { @key_under(finger) == hold.key }
-    }
+    and @fingers_hold_their_keys()
+}
+
+spec fn Keyboard.fingers_hold_their_keys(self) -> Bool {
+  every hold in @voices.holds {
+    if hold.holder is :finger(finger) { @key_under(finger) == hold.key }
+  }
 }
 
 // Nothing is down, and nothing is kept.
@@ -114,35 +118,81 @@ spec fn Keyboard.others(self, holder: Holder) -> [Hold] {
   @voices.holds.filter(hold => hold.holder != holder)
 }
 
-// What each kind of input does.
+// What each kind of input does. A method's other claims are what's special about it.
 
+// A finger lands or moves, or a computer key goes down. The other holds stay, and their notes are
+// never struck again, and end only if held notes then fill every voice.
+spec fn Keyboard.answered_press(
+  self,
+  before: Keyboard,
+  events: [NoteEvent],
+  holder: Holder,
+  begins_chord: Bool,
+) -> Bool {
+  @others(holder) == before.others(holder)
+    and if before.is_at_rest() {
+      (@voices.is_full_of_held_notes() or ends_none_of(events, @others(holder)))
+        and restrikes_none_of(events, @others(holder))
+        and @has_reasons(events, @others(holder))
+        and @latches_same_notes(before, events, is_cleared: begins_chord)
+    }
+}
+
+// A finger or a computer key leaves. The other holds stay, and their notes sound on.
 spec fn Keyboard.answered_lift(
   self,
   before: Keyboard,
   events: [NoteEvent],
   holder: Holder,
+  may_latch: Bool,
 ) -> Bool {
-  every pitch: Pitch {
-    @voices.latches(pitch, before.voices.is_latched_by_lift(holder, pitch), events)
-  }
-}
-
-// The holds and the latch are as they were, and these events don't start, bend or end a note that
-// was sounding, and held or latched.
-spec fn Keyboard.answered_part(self, before: Keyboard, events: [NoteEvent]) -> Bool {
-  @voices.holds == before.voices.holds
-    and @latches_same_notes(before, [], is_cleared: false)
-    and every pitch: Pitch {
-      if before.voices.is_sounding(pitch) and before.voices.is_held_or_latched(pitch) {
-        mentions(events, pitch) == 0
-      }
+  @voices.holds == before.others(holder)
+    and if before.is_at_rest() {
+      ends_none_of(events, @voices.holds)
+        and @has_reasons(events, @voices.holds)
+        and if may_latch {
+          @latches_as_lifted(before, events, holder)
+        } else {
+          @latches_same_notes(before, events, is_cleared: false)
+        }
     }
 }
 
-// The notes that are left are just those that were the player's, and those that a part still holds.
-spec fn Keyboard.answered_stop(self, before: Keyboard) -> Bool {
-  every pitch: Pitch {
-    @voices.is_sounding(pitch) == (before.voices.is_players(pitch) or @is_in_a_part(pitch))
+// A pedal, the latch or the octave changes. Every hold stays, and its note sounds on.
+spec fn Keyboard.answered_control(
+  self,
+  before: Keyboard,
+  events: [NoteEvent],
+  clears_latch: Bool,
+) -> Bool {
+  @voices.holds == before.voices.holds
+    and @latches_same_notes(before, [], is_cleared: clears_latch)
+    and if before.is_at_rest() {
+      ends_none_of(events, @voices.holds) and @has_reasons(events, @voices.holds)
+    }
+}
+
+// A part starts or stops. The holds and the latch are as they were, and nothing starts, bends or
+// ends a note that was sounding, and held or latched.
+spec fn Keyboard.answered_part(self, before: Keyboard, events: [NoteEvent]) -> Bool {
+  if before.is_at_rest() {
+    @voices.holds == before.voices.holds
+      and @latches_same_notes(before, [], is_cleared: false)
+      and every pitch: Pitch {
+        if before.voices.is_sounding(pitch) and before.voices.is_held_or_latched(pitch) {
+          mentions(events, pitch) == 0
+        }
+      }
+  }
+}
+
+// A part stops, which only releases notes. Those that are left are just the ones that were the
+// player's, and the ones that a part still holds.
+spec fn Keyboard.answered_stop(self, before: Keyboard, events: [NoteEvent]) -> Bool {
+  if before.is_at_rest() {
+    has_only_releases(events) and every pitch: Pitch {
+      @voices.is_sounding(pitch) == (before.voices.is_players(pitch) or @is_in_a_part(pitch))
+    }
   }
 }
 
@@ -173,7 +223,7 @@ spec fn Keyboard.begins_chord(self, holds_before: [Hold]) -> Bool {
   @latch() == :chord and holds_before.is_empty() and not @voices.holds.is_empty()
 }
 
-// The latch keeps the notes that it kept, or none if it's cleared.
+// The same notes are latched, apart from any that yielded in these events, or none if it's cleared.
 spec fn Keyboard.latches_same_notes(
   self,
   before: Keyboard,
@@ -182,6 +232,18 @@ spec fn Keyboard.latches_same_notes(
 ) -> Bool {
   every pitch: Pitch {
     @voices.latches(pitch, before.voices.is_latched(pitch) and not is_cleared, events)
+  }
+}
+
+// The latch has answered a holder's lift.
+spec fn Keyboard.latches_as_lifted(
+  self,
+  before: Keyboard,
+  events: [NoteEvent],
+  holder: Holder,
+) -> Bool {
+  every pitch: Pitch {
+    @voices.latches(pitch, before.voices.is_latched_by_lift(holder, pitch), events)
   }
 }
 

@@ -4,8 +4,10 @@ part of voices
 
 // Sets how far a holder bends its note, if it's on a key.
 pub fn Voices.bend(edit self, holder: Holder, cents: Cents) {
-  claim @differs_only_in_bends(old self)
+  claim @differs_only_in_bends(old self) and @ended_none(old self)
   claim @is_bent_by(holder, cents)
+  claim @holds.filter(other => other.holder != holder)
+    == (old @holds).filter(other => other.holder != holder)
   claim if has_only_bends(old @sounds.unsent) { has_only_bends(@sounds.unsent) }
 
   edit hold = @holds.first_where(each => each.holder == holder) else return
@@ -15,14 +17,9 @@ pub fn Voices.bend(edit self, holder: Holder, cents: Cents) {
 
 fn Voices.update_bends(edit self) {
   claim same_pitches(@sounds.notes, old @sounds.notes)
-  claim every pitch: Pitch { @unsent_ends(pitch) == (old self).unsent_ends(pitch) }
+  claim @ended_none(old self)
   claim @bass_rang_on(old self)
   claim if has_only_bends(old @sounds.unsent) { has_only_bends(@sounds.unsent) }
-  claim every pitch: Pitch {
-    every why: Ending {
-      @unsent_ends_for(pitch, why) == (old self).unsent_ends_for(pitch, why)
-    }
-  }
 
   range = @options.drag.bend_range()
   for at in 0..@sounds.notes.size { @update_bend(at, range) }

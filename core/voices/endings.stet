@@ -62,6 +62,14 @@ spec fn Voices.only_struck(self, pitch: Pitch, before: Voices) -> Bool {
   }
 }
 
+pub spec fn Voices.ended_none(self, before: Voices) -> Bool {
+  every pitch: Pitch {
+    @unsent_ends(pitch) == before.unsent_ends(pitch) and every why: Ending {
+      @unsent_ends_for(pitch, why) == before.unsent_ends_for(pitch, why)
+    }
+  }
+}
+
 pub spec fn Voices.yielded_none(self, before: Voices) -> Bool {
   every pitch: Pitch {
     @unsent_ends_for(pitch, :yielded) == before.unsent_ends_for(pitch, :yielded)
