@@ -153,4 +153,4 @@ The proofs are about calls that return. Passing a number outside its range panic
 - That an input starts no extra note, which a pedal would then keep.
 - That parts make no difference to a session that plays none.
 
-Each has examples. Random sessions are also compared with a slow model, after every input, on which notes start and end, why and in what order, on their velocities and bends, and on the highlights (tests/model.tests). The model finds keys in its own pictures of a small grid and two small pianos. Its fingers go anywhere on the keys, onto their edges and off them, with five slacks, vibrato and bends, while the pedals, the latch and the octave change, with limits of 1 to 4 notes, with the bass spared or not, and both with and without three parts playing along. Drags are also tried on pianos and grids of any width, with any slack (tests/drags.tests).
+Each has examples. Random sessions are also compared with a slow model, after every input, on which notes start and end, why and in what order, on their velocities and bends, and on the highlights (tests/model/). The model finds keys in its own pictures of a small grid and two small pianos. Its fingers go anywhere on the keys, onto their edges and off them, with five slacks, vibrato and bends, while the pedals, the latch and the octave change, with limits of 1 to 4 notes, with the bass spared or not, and both with and without three parts playing along. Drags are also tried on pianos and grids of any width, with any slack (tests/drags.tests).
