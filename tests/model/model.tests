@@ -4,14 +4,16 @@
 import touchkeys { Ending, Highlight, Latch }
 import ./boards { Board, Spot, cells_per_key }
 import ./listener { Heard }
-import ./steps { Hand, Setup, Step }
+import ./steps { Finger, Hand, Letter, Setup, Step }
 
-// A finger, or a computer key, whose number is 10 more than its letter's. Its pitch is -1 if it has
-// none.
+pub type Who = finger(Finger) | letter(Letter)
+
+// A finger or a computer key that's down.
 pub data Press {
-  who: Int,
+  who: Who,
   key: Int?,
-  pitch: Int,
+  // It has none while it's off the keys, or on one that's out of range.
+  pitch: Int?,
   velocity: Int,
   // The column where its note is in tune, if moving can bend it.
   in_tune_at: Int?,
@@ -24,6 +26,14 @@ pub data Voice {
   is_latched: Bool = false,
   is_players: Bool = false,
   parts: List<Int> = [],
+}
+
+// What can keep a note, in the order that they give way, and how it makes a key that's up look.
+table Keeper | look: Highlight {
+  pedal      | :sustained
+  part       | :guided
+  latch      | :latched
+  press      | :held_elsewhere
 }
 
 pub data Model {
@@ -41,21 +51,26 @@ pub data Model {
   ended: List<(Int, Ending)> = [],
 }
 
-fn Model.pitch_at(self, key: Int?) -> Int {
-  pitch = @board.pitches[key else return -1] + 12 * @shift
-  if pitch <= 127 { pitch } else { -1 }
+fn Model.pitch_at(self, key: Int?) -> Int? {
+  pitch = @board.pitches[try key] + 12 * @shift
+  if pitch <= 127 { pitch } else { none }
 }
 
-fn Model.fingers_on(self, pitch: Int) -> Int { @presses.count(press => press.pitch == pitch) }
+fn Model.is_pressed(self, pitch: Int) -> Bool { @presses.any(press => press.pitch == pitch) }
 
 fn Model.sounds(self, pitch: Int) -> Bool { @voices.any(voice => voice.pitch == pitch) }
 
-fn Model.importance(self, voice: Voice) -> Int {
-  if @fingers_on(voice.pitch) > 0 { return 4 }
-  if voice.is_latched { return 3 }
-  if not voice.parts.is_empty() { return 2 }
-  if not voice.is_players { return 0 }
-  if @sustain or (@sostenuto and @caught.has(voice.pitch)) { 1 } else { 0 }
+// Returns a note's strongest keeper, or none if it should end.
+fn Model.find_keeper(self, voice: Voice) -> Keeper? {
+  if @is_pressed(voice.pitch) { return :press }
+  if voice.is_latched { return :latch }
+  if not voice.parts.is_empty() { return :part }
+  is_pedalled = @sustain or (@sostenuto and @caught.has(voice.pitch))
+  if voice.is_players and is_pedalled { :pedal } else { none }
+}
+
+fn Model.keeper(self, voice: Voice) -> Keeper {
+  @find_keeper(voice) else panic("the notes that nothing keeps have been dropped")
 }
 
 fn Model.end(edit self, pitch: Int, why: Ending) {
@@ -66,12 +81,12 @@ fn Model.end(edit self, pitch: Int, why: Ending) {
 // A note is the player's just if it would sound without its parts.
 fn Model.mark_players_notes(edit self) {
   @voices = @voices.map(voice => {
-    Voice { ..voice, is_players: @importance(Voice { ..voice, parts: [] }) > 0 }
+    Voice { ..voice, is_players: @find_keeper(Voice { ..voice, parts: [] }) is not none }
   })
 }
 
 fn Model.drop_unkept(edit self) {
-  for voice in @voices.filter(each => @importance(each) == 0) { @end(voice.pitch, :released) }
+  for voice in @voices.filter(each => @find_keeper(each) is none) { @end(voice.pitch, :released) }
 }
 
 fn Model.sound(edit self, voice: Voice) {
@@ -84,9 +99,9 @@ fn Model.sound(edit self, voice: Voice) {
       :quietest => @voices.sorted_by(each => each.velocity)
     }
 
-    line = queue.sorted_by(each => @importance(each))
+    line = Keeper.all.flat_map(keeper => queue.filter(each => @keeper(each) == keeper))
     is_bass_first = @voices.all(each => each.pitch >= line[0].pitch)
-    is_next_fair = line.get(1) is some(next) and @importance(next) == @importance(line[0])
+    is_next_fair = line.get(1) is some(next) and @keeper(next) == @keeper(line[0])
     loser = if @setup.spares_bass and is_bass_first and is_next_fair { line[1] } else { line[0] }
     @end(loser.pitch, :yielded)
   }
@@ -99,25 +114,24 @@ fn Model.settle(edit self) {
   @drop_unkept()
   if not @setup.resumes { return }
   for press in @presses.reversed() {
-    has_room = @voices.count(voice => @importance(voice) == 4) < @setup.limit
-    if press.pitch >= 0 and not @sounds(press.pitch) and has_room {
-      @sound(Voice { pitch: press.pitch, velocity: press.velocity })
-    }
+    pitch = press.pitch else continue
+    has_room = @voices.count(voice => @keeper(voice) == :press) < @setup.limit
+    if has_room and not @sounds(pitch) { @sound(Voice { pitch, velocity: press.velocity }) }
   }
 }
 
-fn Model.land(edit self, who: Int, key: Int?, velocity: Int, in_tune_at: Int? = none) {
-  pitch = @pitch_at(key)
-  is_shared = @fingers_on(pitch) > 0
-  if pitch >= 0 and @latch == :chord and @presses.all(press => press.pitch < 0) {
+fn Model.land(edit self, who: Who, key: Int?, velocity: Int, in_tune_at: Int? = none) {
+  found = @pitch_at(key)
+  is_shared = found is some(own) and @is_pressed(own)
+  if found is not none and @latch == :chord and @presses.all(press => press.pitch is none) {
     for edit voice in @voices { voice.is_latched = false }
   }
 
   @presses.retain(press => press.who != who)
-  @presses.push(Press { who, key, pitch, velocity, in_tune_at })
+  @presses.push(Press { who, key, pitch: found, velocity, in_tune_at })
   first_end = @ended.size
   @drop_unkept()
-  if pitch < 0 { return }
+  pitch = found else return
 
   is_latched = @voices.any(voice => voice.pitch == pitch and voice.is_latched)
   if @sounds(pitch) and (is_shared or (is_latched and @latch == :toggle)) { return }
@@ -134,7 +148,7 @@ fn Model.strike(edit self, pitch: Int, velocity: Int) {
 }
 
 fn Model.play_part(edit self, part: Int, pitch: Int, velocity: Int) {
-  protected = @voices.filter(voice => @importance(voice) > 2)
+  protected = @voices.filter(voice => @keeper(voice) is :press | :latch)
   if protected.size < @setup.limit and protected.all(voice => voice.pitch != pitch) {
     @strike(pitch, velocity)
   }
@@ -144,10 +158,10 @@ fn Model.play_part(edit self, part: Int, pitch: Int, velocity: Int) {
   }
 }
 
-fn Model.leave(edit self, who: Int, latches: Bool) {
-  pitch = @presses.first_where(press => press.who == who)?.pitch else return
-  @presses.retain(press => press.who != who)
-  toggles = @latch == :toggle and @fingers_on(pitch) == 0
+fn Model.leave(edit self, who: Who, latches: Bool) {
+  at = @presses.find_where(press => press.who == who) else return
+  pitch = @presses.remove(at).pitch else return
+  toggles = @latch == :toggle and not @is_pressed(pitch)
   for edit voice in @voices {
     if voice.pitch != pitch or not latches { continue }
     if toggles { voice.is_latched = not voice.is_latched }
@@ -155,7 +169,7 @@ fn Model.leave(edit self, who: Int, latches: Bool) {
   }
 }
 
-fn Model.move(edit self, who: Int, spot: Spot) {
+fn Model.move(edit self, who: Who, spot: Spot) {
   at = @presses.find_where(press => press.who == who) else return
   Press { key, velocity, in_tune_at, .. } = @presses[at]
   bends = @setup.style.drag is :bend(_, _)
@@ -201,20 +215,20 @@ pub fn Model.play(edit self, step: Step, hand: Hand) {
   @ended = []
   match step {
     :down(finger, _, velocity) => {
-      @leave(finger, latches: false)
+      @leave(:finger(finger), latches: false)
       @settle()
-      @land(finger, @board.key_at(hand[finger]), velocity, hand[finger].x)
+      @land(:finger(finger), @board.key_at(hand[finger]), velocity, hand[finger].x)
     }
-    :move(finger, _) => @move(finger, hand[finger])
-    :up(finger) => @leave(finger, latches: true)
-    :cancel(finger) => @leave(finger, latches: false)
-    :key_down(letter, velocity) => if @presses.all(press => press.who != 10 + letter) {
-      @land(10 + letter, @board.letters[letter].1, velocity)
+    :move(finger, _) => @move(:finger(finger), hand[finger])
+    :up(finger) => @leave(:finger(finger), latches: true)
+    :cancel(finger) => @leave(:finger(finger), latches: false)
+    :key_down(letter, velocity) => if @presses.all(press => press.who != :letter(letter)) {
+      @land(:letter(letter), @board.letters[letter].1, velocity)
     }
-    :key_up(letter) => @leave(10 + letter, latches: true)
+    :key_up(letter) => @leave(:letter(letter), latches: true)
     :sustain(is_down) => @sustain = is_down
     :sostenuto(is_down) => {
-      if not @sostenuto { @caught = @presses.map(press => press.pitch) }
+      if not @sostenuto { @caught = @presses.filter_map(press => press.pitch) }
       @sostenuto = is_down
     }
     :latch(latch) => {
@@ -249,11 +263,11 @@ pub fn Model.heard(self) -> List<Heard> {
 }
 
 pub fn Model.look(self, key: Int) -> Highlight {
-  here = @presses.filter(press => press.key == key and press.pitch >= 0)
+  here = @presses.filter(press => press.key == key and press.pitch is not none)
   heard = @voices.filter(each => here.any(press => press.pitch == each.pitch))
   if heard.any(each => not each.parts.is_empty()) { return :matched }
   if not heard.is_empty() { return :pressed }
   if not here.is_empty() { return :silenced }
   voice = @voices.first_where(each => each.pitch == @pitch_at(key)) else return :off
-  [Highlight.off, :sustained, :guided, :latched, :held_elsewhere][@importance(voice)]
+  @keeper(voice).look
 }
