@@ -1,4 +1,4 @@
-import touchkeys { Changes, Keyboard, Layout, NoteEvent, Options, Point, Slack }
+import touchkeys { Changes, Keyboard, Layout, NoteEvent, Options, Pitch, Point, Slack }
 import ./helpers { front, on_c, on_d, on_e, on_g, piano }
 
 const bending = Options { drag: :bend(cents_per_key: 200, max_cents: 700) }
@@ -41,53 +41,54 @@ test "on a grid, a bend can follow the pads" {
   expect keyboard.touch_move(1, keyboard.layout.keys[7].center()).notes == [:bend(48, 700)]
 }
 
-test "with a wide slack, a drag of one key still bends by a whole key" {
-  var keyboard = piano(Options { ..bending, slack: 0.75 })
-  expect keyboard.touch_down(1, on_c).notes == [:start(60, 100)]
-  expect keyboard.touch_move(1, front(0.5 + 0.7)).notes == []
-  for (moved, cents) in [(0.875, 100), (1.0, 200), (1.25, 250), (2.0, 400), (0.0, 0)] {
-    expect keyboard.touch_move(1, front(0.5 + moved)).notes == [:bend(60, cents)]
-  }
+// Where a drag begins: in the middle of a white key of the helpers' piano, or of the first pad of a
+// grid with 12 columns.
+table Landing | column: F64 | columns: F64 | pitch: Pitch {
+  c4          | 0.5         | 8.0          | 60
+  g4          | 4.5         | 8.0          | 67
+  first_pad   | 0.5         | 12.0         | 48
+}
 
-  expect keyboard.touch_up(1).notes == [:end(60, :released)]
+// A finger lands, drags and lifts. This returns what's reported at each of its stops, which are
+// counted in keys to the right of where it landed.
+fn drag(take keyboard: Keyboard, from: Landing, stops: [F64]) -> List<List<NoteEvent>> {
+  landing = Point { x: from.column / from.columns, y: 0.8 }
+  expect keyboard.touch_down(1, landing).notes == [:start(from.pitch, 100)]
+  reported = stops.map(moved => {
+    keyboard.touch_move(1, Point { ..landing, x: (from.column + moved) / from.columns }).notes
+  })
+
+  expect keyboard.touch_up(1).notes == [:end(from.pitch, :released)]
+  reported
+}
+
+fn bending_piano(slack: Slack) -> Keyboard { piano(Options { ..bending, slack }) }
+
+test "with a wide slack, a drag of one key still bends by a whole key" {
+  expect drag(bending_piano(slack: 0.75), :c4, [0.7, 0.875, 1.0, 1.25, 2.0, 0.0])
+    == [[], [:bend(60, 100)], [:bend(60, 200)], [:bend(60, 250)], [:bend(60, 400)], [:bend(60, 0)]]
 }
 
 test "a drag to the left catches up in the same way" {
-  var keyboard = piano(Options { ..bending, slack: 0.6 })
-  expect keyboard.touch_down(1, on_g).notes == [:start(67, 100)]
-  for (moved, cents) in [(1.0, -200), (0.8, -100), (0.5, 0), (4.0, -700)] {
-    expect keyboard.touch_move(1, front(4.5 - moved)).notes == [:bend(67, cents)]
-  }
-}
-
-// What's reported at each stop of a finger that lands on C4 and drags to the right.
-fn drag_from_c(slack: Slack, stops: [F64]) -> List<List<NoteEvent>> {
-  var keyboard = piano(Options { ..bending, slack })
-  expect keyboard.touch_down(1, on_c).notes == [:start(60, 100)]
-  stops.map(moved => keyboard.touch_move(1, front(0.5 + moved)).notes)
+  expect drag(bending_piano(slack: 0.6), :g4, [-1.0, -0.8, -0.5, -4.0])
+    == [[:bend(67, -200)], [:bend(67, -100)], [:bend(67, 0)], [:bend(67, -700)]]
 }
 
 test "with a slack of a key or more, a drag catches up at the next whole key" {
   (slack, cents) = each((1.25, 133), (1.0, 200))
-  expect drag_from_c(slack, [1.0, 1.5, 2.0, 3.0])
+  expect drag(bending_piano(slack), :c4, [1.0, 1.5, 2.0, 3.0])
     == [[], [:bend(60, cents)], [:bend(60, 400)], [:bend(60, 600)]]
 }
 
 test "with a slack of up to half a key, a drag catches up at twice the slack" {
-  expect drag_from_c(bending.slack, [0.3, 1.0]) == [[:bend(60, 40)], [:bend(60, 200)]]
-  expect drag_from_c(0.5, [0.75, 1.0]) == [[:bend(60, 100)], [:bend(60, 200)]]
+  expect drag(piano(bending), :c4, [0.3, 1.0]) == [[:bend(60, 40)], [:bend(60, 200)]]
+  expect drag(bending_piano(slack: 0.5), :c4, [0.75, 1.0]) == [[:bend(60, 100)], [:bend(60, 200)]]
 }
 
 test "on a grid, a drag catches up at the first whole pad beyond the slack" {
   options = Options { drag: :bend(cents_per_key: 100, max_cents: 2400), slack: 2.5 }
-  var keyboard = Keyboard.new(Layout.grid(3, 12, 48), options)
-  landing = keyboard.layout.keys[0].center()
-  expect keyboard.touch_down(1, landing).notes == [:start(48, 100)]
-  expect keyboard.touch_move(1, Point { ..landing, x: 2.5 / 12.0 }).notes == []
-  for (moved, cents) in [(2.75, 150), (3.0, 300), (7.0, 700)] {
-    point = Point { ..landing, x: (0.5 + moved) / 12.0 }
-    expect keyboard.touch_move(1, point).notes == [:bend(48, cents)]
-  }
+  expect drag(Keyboard.new(Layout.grid(3, 12, 48), options), :first_pad, [2.0, 2.75, 3.0, 7.0])
+    == [[], [:bend(48, 150)], [:bend(48, 300)], [:bend(48, 700)]]
 }
 
 test "a drag to the next pad is beyond a slack that's only just under one" {

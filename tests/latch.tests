@@ -1,4 +1,4 @@
-import touchkeys { Changes, Keyboard, Latch, NoteEvent, Options, Point, Yielding }
+import touchkeys { Changes, Latch, Options, Point, Yielding }
 import ./helpers { on_c, on_d, on_e, on_g, piano, tap }
 
 test "one tap turns a note on, and the next turns it off" {

@@ -1,4 +1,4 @@
-import touchkeys { Changes, NoteEvent, Options, Pitch, Yielding }
+import touchkeys { Changes, NoteEvent, Options, Pitch }
 import ./helpers { on_c, on_d, on_e, on_g, piano, tap }
 
 test "a part plays exact pitches, with or without a key, and only it can stop them" {

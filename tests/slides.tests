@@ -1,4 +1,4 @@
-import touchkeys { Keyboard, Layout, Options, Pitch, Point }
+import touchkeys { Keyboard, Layout, Options, Point }
 import ./helpers { front, on_c, on_d, on_e, on_g, piano }
 
 test "a wobble across the edge keeps the note, and a slide changes it" {
