@@ -1,7 +1,8 @@
 # touchkeys
-A Stet package that turns fingers, computer keys and pedals into notes on an on-screen piano or grid. You give it each input, and it returns the notes to start, bend and end, and the keys to highlight. Your program can play along too, as a lesson does. The sound and the drawing are yours.
+Touchkeys is a Stet package for programs that have an on-screen piano or grid of pads, such as music lessons and synthesizers. You give it each input from a finger, a computer key or a pedal, and it returns the notes to start, bend and end, and the keys to highlight. Your program can play along too, as a lesson does. The sound and the drawing are yours.
 
-Add it with `stet add DIR music/touchkeys`, where DIR is this folder.
+## A first program
+Create a project with `stet new player tool empty`. Inside it, run `stet add DIR music/touchkeys`, where DIR is this folder, and put this in src/main.stet:
 
 ```stet
 import music/touchkeys { Changes, Keyboard, Layout, Octave, Options, Point, pitch_name }
@@ -29,9 +30,26 @@ fn main() {
 }
 ```
 
-Pitches and velocities are MIDI's, so middle C is 60. Points are fractions of the keyboard's width and height, from its top left corner: divide a pointer's position by the keyboard's size, and resizing needs nothing more.
+`stet run src/main.stet` prints:
 
-`stet run demo/main.stet` plays a longer performance and a short lesson, and draws the keys as it goes.
+```text
+start C4 at 100
+key 0 is pressed
+end C4
+start D4 at 100
+key 0 is off
+key 2 is pressed
+start C5 at 100
+key 0 is pressed
+end D4
+key 2 is off
+end C5
+key 0 is off
+```
+
+Pitches are MIDI's, so middle C is 60, and keys are numbered from 0. Points are fractions of the keyboard's width and height, from its top left corner: divide a pointer's position by the keyboard's size, and resizing needs nothing more.
+
+In this folder, `stet run demo/main.stet` plays a longer performance and a short lesson, and draws the keys as it goes.
 
 ## Layouts
 - `Layout.piano(lowest, highest)` has a key for each pitch. The computer's A S D F… play its white keys from a C, and W E T Y U… its black ones.
@@ -42,6 +60,8 @@ To draw one, go through `keyboard.layout.keys` and fill each key's `bounds`, wit
 
 ## Inputs
 Each of these returns `Changes`. Play all of its notes, in order.
+
+A velocity is from 1 to 127. Passing 0 panics, as any number outside its range does, so where MIDI ends a note with a velocity of 0, call the matching lift or stop instead.
 
 | Call | When |
 |-|-|
@@ -85,10 +105,17 @@ fn lesson() {
 |-|-|-|
 | `max_notes` | `16` | How many notes may sound at once, from 1 to 128. The player's new note always sounds. Notes kept only by a pedal give way to it first, then parts' notes, then latched ones, and then held ones. A note ranks by its strongest keeper. |
 | `yielding` | `:oldest` | Which of those goes: `:oldest`, `:newest`, `:lowest`, `:highest` or `:quietest`. |
-| `spares_bass` | `false` | Whether `yielding` passes over the bass, so that the next note goes instead and a pedalled run keeps its root. The bass is the one lowest pitch that's sounding, the player's or a part's, not counting bends or the note that's about to start. It still gives way if every other note ranks above it, as when only the pedal keeps it and fingers hold the rest, or if the limit is 1. So a legato run needs three voices to leave it ringing, and each other note that a part or the latch keeps needs one more voice. It's released and struck again as usual, and the option never decides whether a new note gets a voice. |
+| `spares_bass` | `false` | Whether `yielding` passes over [the bass](#the-bass), so that a pedalled run keeps its root. |
 | `resumes` | `false` | Whether a note that gave way starts again when there's room, if the player still holds it. It may take a voice from a pedal, a part or the latch. It suits a synthesizer with one voice. |
 | `drag` | `:slide(vibrato: 0)` | With `:slide`, a finger plays each key that it slides onto, and a wobble bends the note by up to `vibrato` cents. With `:bend(cents_per_key: 200, max_cents: 200)`, it keeps its first note and [bends](#bends) it by moving sideways. |
 | `slack` | `0.2` | How far a finger may stray and still be wobbling, in key widths: beyond its key's edge for `:slide`, or from where it landed for `:bend`. Up and down, it's counted in a pad's height, or a quarter of a piano's. |
+
+## The bass
+The bass is the one lowest pitch that's sounding, whether it's the player's or a part's. Bends don't count, and nor does the note that's about to start. With `spares_bass`, the note that `yielding` would pick next gives way in its place.
+
+The bass still gives way if the limit is 1, or if every other note ranks above it, as when only the pedal keeps it and fingers hold the rest. So a legato run needs three voices to leave it ringing, and each other note that a part or the latch keeps needs one more.
+
+The bass is released and struck again as usual, and the option never decides whether a new note gets a voice.
 
 ## Bends
 With `:bend`, a drag to either side, on a piano or a grid, goes by its distance in key widths from where the finger landed:
@@ -100,57 +127,60 @@ The bend is rounded to a whole cent, and goes no further than `max_cents`. So wi
 
 Each note bends by itself, so to send bends over MIDI, give each note its own channel. A note may end while it's bent, and every note starts in tune, so reset the channel's bend at each `:start`.
 
-## What's proved
-These hold for every layout, set of options and series of inputs. Most of the claims are on the methods in core/keyboard.stet, and those about whole sessions are in proved.stet. Here "held" by itself means by a finger or a computer key. A note's *rank* comes from its strongest keeper: from lowest to highest, a pedal, a part, the latch, and a finger or a computer key.
+## What's proved and what's tested
+**In short,** it's proved that no note gets stuck or ends twice, that the limit is kept and a note of the lowest rank gives way, and that a finger plays the key that's under it. It's also proved that parts leave held and latched notes alone, and that the highlights show what's sounding. Where the keys are drawn, velocities, most of bending, the choice of note within a rank and the order of events are only tested.
 
-**Settings**
-- A keyboard has just the layout and the options that `Keyboard.new` was given, and no input changes them. The rules below go by those.
+The proofs hold for every layout, set of options and series of inputs, but only for calls that return. That nothing panics, other than a number outside its range, is only tested. Below, "held" means by a finger or a computer key. A note's *rank* comes from its strongest keeper, and rises from a pedal through a part and the latch to being held.
 
-**Notes**
-- In a session that ends with `release_all`, every note that starts ends exactly once, whatever the octave does. A note bends or ends only while it's sounding, and never more than `max_notes` sound.
-- A note sounds only while a finger, a computer key, a pedal, the latch or a part keeps it. A finger or a computer key that lifts no longer holds anything.
-- A held note isn't ended by another finger's lift, a pedal, the latch or an octave shift. So a note held by two fingers lasts until both lift, unless it gives way at the limit.
-- A note is `:yielded` only if every voice is in use afterward. A `:restruck` note sounds again, held by the player or by the part that struck it.
-- A note that another finger or computer key holds is never `:restruck`, even at the limit.
-- A press or a slide ends another finger's or computer key's note only if held notes then fill every voice.
-- The note that gives way is always of the lowest rank that's sounding.
+### Settings
+A keyboard is proved to keep the layout and the options that it was given, and the other rules go by those.
 
-**The bass,** with `spares_bass`
-- The lowest pitch that's sounding gives way only if every other sounding note has a higher rank.
-- The option never changes whether a new note gets a voice, and every other rule here still holds.
-- A bass that the player has left to the sustain pedal rings through a run above it, however long. That's proved for two voices or more, when the player holds one note at a time, the latch is off, and no part plays above the bass.
+The default options and the pitch names are only tested.
 
-**Fingers and computer keys**
-- The key that's found at a point is the one that's seen there, if you draw each key's `bounds` with the black keys last.
-- A finger that lands on a key makes that key's pitch sound, if it's in range. So does a computer key that's in the layout's `letters`, and its repeats do nothing until `key_up` or `release_all`.
-- A finger that stays within the slack of its key can only bend: no note starts or ends, and no highlight changes. That's so wherever on the key it landed, if it strays by less than the slack. With `:bend`, it's so of every move once the finger has a key.
-- After any other move, the finger plays the key that's under it, or nothing if there's none. Moving a finger that isn't down does nothing.
-- With `:bend`, whatever the slack, a finger's bend is nothing within it. At a whole number of keys beyond it, up to a million, the bend is just that many times `cents_per_key`, as far as `max_cents`. Measuring the distance, and passing that bend on to the note, are only tested.
+### Notes
+In a session that ends with `release_all`, every note that starts ends exactly once, whatever the octave does. A note bends or ends only while it's sounding. It sounds only while a finger, a computer key, a pedal, the latch or a part keeps it, and a finger or a computer key that lifts holds nothing.
 
-**Pedals and the latch**
-- None of the player's notes is `:released` while a pedal or the latch keeps it. The sustain pedal keeps them all, and the sostenuto pedal keeps just the pitches that were held as it went down. Neither keeps a note that only parts have played.
-- Only a lift latches a note, and only if the note is sounding. With `:chord`, every such lift does. With `:toggle`, the last finger or computer key to lift from a note latches it, or unlatches it if it was latched.
-- A latched note sounds until it's toggled off, a new chord begins, the latch goes off, it gives way, or you call `release_all`.
+Another finger's lift, a pedal, the latch or an octave shift never ends a held note, and another press never strikes it again. So a note held by two fingers lasts until both lift, unless it gives way at the limit. A `:restruck` note sounds again, held by the player or the part that struck it.
 
-**Parts**
-- Nothing that a part does ends, strikes again or bends a sounding note that's held or latched. Nor does it change which keys are down or which notes are latched.
-- A part's new note sounds, and the part holds it, unless it needs a voice and every one is held or latched. Then no note changes.
-- A part's note sounds until that part stops it, it gives way, or you call `release_all`. Then the part no longer holds it, unless it starts it again. Striking a note again takes it from no part.
-- After `stop_part_note` or `stop_part`, just the player's notes and those that a part still holds sound on. The others end as `:released`, however many are sounding, and no note starts or bends.
-- A part's note is also the player's while it's held. It stays so for as long as a pedal or the latch then keeps it without a break.
+Velocities, the order in which notes end, and when a note that isn't held is struck again are only tested. So is that an input starts no extra note, which a pedal would then keep.
 
-**Highlights**
-- After every input, each key's highlight is the one for what's holding it and what's sounding. `Changes` names just the keys that look different, each with its new look. A note that no finger or computer key holds lights nothing while it has no key.
+### The limit
+No more than `max_notes` ever sound. A note is `:yielded` only if every voice is in use afterward, and it's always of the lowest rank that's sounding. A press or a slide ends another finger's or computer key's note only if held notes then fill every voice.
 
-The proofs are about calls that return. Passing a number outside its range panics, so keep velocities from 1 to 127: MIDI's 0 isn't allowed. That nothing else panics is only tested.
+With `spares_bass`, the bass gives way only if every other note outranks it, and whether a new note gets a voice is unchanged. A bass that's left to the sustain pedal rings through a run of any length above it. That's proved for two voices or more, when the player holds one note at a time, the latch is off and no part plays above the bass.
 
-## What's only tested
-- Where the keys are drawn, which are black, a grid's pitches, and the size of the key width that the slack is counted in.
-- Which key each computer key plays, the default options, and the pitch names.
-- How far a note bends between whole keys, that a steady drag's bend never jumps or turns back, how fingers' bends add up, vibrato, and velocities.
-- That the bass rings through a run whose fingers overlap, and that leaving `spares_bass` off changes nothing.
-- Which note `yielding` picks within a rank or in the bass's place, `resumes`, when a note that the player doesn't hold is struck again, and the order in which notes end.
-- That an input starts no extra note, which a pedal would then keep.
-- That parts make no difference to a session that plays none.
+Which note `yielding` picks within a rank or in the bass's place is only tested. So are `resumes`, the bass under a run whose fingers overlap, and that leaving `spares_bass` off changes nothing.
 
-Each has examples. Random sessions are also compared with a slow model, after every input, on which notes start and end, why and in what order, on their velocities and bends, and on the highlights (tests/model/). The model finds keys in its own pictures of a small grid and two small pianos. Its fingers go anywhere on the keys, onto their edges and off them, with five slacks, vibrato and bends, while the pedals, the latch and the octave change, with limits of 1 to 4 notes, with the bass spared or not, and both with and without three parts playing along. Drags are also tried on pianos and grids of any width, with any slack (tests/drags.tests).
+### Fingers and computer keys
+The key that's found at a point is the one that's seen there, if you draw the black keys last. Landing on it makes its pitch sound, if that's in range. So does a computer key in the layout's `letters`, whose repeats then do nothing until `key_up` or `release_all`.
+
+A finger that stays within the slack of its key can only bend: no note starts or ends, and no highlight changes. That covers straying by less than the slack from anywhere on the key, and with `:bend`, every move once the finger has a key. After any other move, it plays the key that's under it, if there is one. Moving a finger that isn't down does nothing.
+
+Where the keys are drawn, which are black, a grid's pitches, which key each computer key plays, and the key width that the slack is counted in are only tested.
+
+### How far a drag bends
+With `:bend` and any slack, a finger's bend is nothing within the slack. At a whole number of keys beyond it, up to a million, it's just that many times `cents_per_key`, as far as `max_cents`.
+
+Measuring the distance and passing the bend on to the note are only tested. So are the bend between whole keys, that it never jumps or turns back, how fingers' bends add up, and vibrato.
+
+### Pedals and the latch
+None of the player's notes is `:released` while a pedal or the latch keeps it. The sustain pedal keeps them all, and the sostenuto pedal keeps just the pitches that were held as it went down. Neither keeps a note that only parts have played.
+
+Only a lift latches a note, and only if it's sounding. With `:chord`, every such lift does, and with `:toggle`, the last lift from a note latches or unlatches it. A latched note sounds until it's toggled off, a new chord begins, the latch goes off, it gives way, or you call `release_all`.
+
+### What parts do
+Nothing that a part does ends, strikes again or bends a sounding note that's held or latched, or changes which keys are down or which notes are latched. A part's new note sounds, unless it needs a voice and every one is held or latched, and then no note changes.
+
+The part holds its note, even if that's struck again, until it stops it, the note gives way, or you call `release_all`. After a stop, just the player's notes and those that a part still holds sound on. The others end as `:released`, and nothing starts or bends. A part's note is also the player's while it's held, and for as long as a pedal or the latch then keeps it without a break.
+
+That parts make no difference to a session that plays none is only tested.
+
+### Highlights
+After every input, each key's highlight is the one for what's holding it and what's sounding. `Changes` names just the keys that look different, each with its new look. A note that isn't held lights nothing while it has no key.
+
+## Checking the package
+`stet prove --thorough` proves the claims. Most are on the methods in core/keyboard.stet, in terms that core/keyboard/terms.stet defines. Those about whole sessions are in proved.stet, and the choice of the note that gives way is in core/voices/limit.stet.
+
+`stet test --thorough` runs the tests, which have examples of everything that's only tested. They also compare random sessions with a slow model (tests/model/). After every input, the two must agree on which notes start and end, why and in what order, and on the velocities, bends and highlights.
+
+The model has its own pictures of a small grid and two small pianos. Its fingers go anywhere on and off the keys, with five slacks, vibrato and bends, while the pedals, the latch and the octave change. It tries limits of 1 to 4 notes, with the bass spared or not, and with or without three parts playing along. Drags are also tried on pianos and grids of any width, with any slack (tests/drags.tests).
