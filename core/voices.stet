@@ -3,7 +3,7 @@
 // This file has the state, and what keeps a note. Each of the other rules has a file in voices/,
 // with its code first and then the definitions that its claims use.
 
-part voices/holds, voices/pedals, voices/latch, voices/parts, voices/limit, voices/bends
+part voices/holds, voices/pedals, voices/latch, voices/part_notes, voices/limit, voices/bends
 part voices/endings, proofs/voices
 
 import ./options { Options }
@@ -51,6 +51,7 @@ pub type Voices {
     if (old self).has_one_pitch_each() { @has_one_pitch_each() }
   }
 
+  // The player takes a note from a part only by making it yield.
   claim every pub method except [
     release_all,
     take_events,
