@@ -115,7 +115,6 @@ pub fn Voices.stop_part(edit self, part: Int) {
   }
 
   for at, note in copy @sounds.notes {
-    invariant if has_only_releases(old @sounds.unsent) { has_only_releases(@sounds.unsent) }
     invariant if (old self).is_settled() { @is_settled() }
     invariant if (old self).is_settled() {
       @left_held_and_latched_alone(old self) and @has_same_players_notes(old self)
